@@ -1,0 +1,114 @@
+// Reads one line of a journal, and makes the checks of R10 that need no other line.
+import time
+import ./events { Action, Cleanout, Kg }
+
+const max_name_size = 64
+const blanks = ascii_set(" \t")
+const name_bytes = ascii_set_where(c => c is 'a'..='z' | 'A'..='Z' | '0'..='9' | '.' | '_' | '-')
+
+// The longest event has five fields, so a sixth is enough to show that a line has too many.
+const max_fields_needed = 6
+
+// Each case's name is the word that R10 reports.
+pub type Malformed = time | missing | verb | extra | name | kg | mode
+
+pub data Entry { time: Moment, action: Action }
+
+// Returns none for a blank line or a comment. `line` comes without its line ending.
+pub fn parse_line(line: [u8]) -> Entry? {
+  fields = leading_fields(line)
+  first = try fields.first()
+  if first.starts_with("#") { return none }
+
+  moment = parse_time(first) else fail Malformed.time
+  verb = fields.get(1) else fail Malformed.missing
+  Entry { time: moment, action: parse_action(verb, fields[2..]) }
+}
+
+// Returns none unless the bytes are a well-formed name of a bin, a delivery or a lot.
+pub fn parse_name(field: [u8]) -> Str? {
+  first = try field.first()
+  if not (first.is_letter() or first.is_digit()) { return none }
+  if field.size > max_name_size or field.skip(0, name_bytes) < field.size { return none }
+  field.utf8()
+}
+
+fn leading_fields(line: [u8]) -> List<[u8]> {
+  var fields = List<[u8]>(), start = line.skip(0, blanks)
+  while start < line.size and fields.size < max_fields_needed {
+    end = start + (line[start..].find_in(blanks) else line.size - start)
+    fields.push(line[start..end])
+    start = line.skip(end, blanks)
+  }
+
+  fields
+}
+
+// In every verb the names come before KG or MODE, so reading the fields from left to right gives
+// R10's order.
+fn parse_action(verb: [u8], fields: [[u8]]) -> Action {
+  from fields
+
+  match verb {
+    "bin" => {
+      check_count(fields, 1)
+      :declare(read_name(fields[0]))
+    }
+    "receive" => {
+      check_count(fields, 3)
+      :receive(read_name(fields[0]), read_name(fields[1]), read_kg(fields[2]))
+    }
+    "move" => {
+      check_count(fields, 3)
+      :move(read_name(fields[0]), read_name(fields[1]), read_kg(fields[2]))
+    }
+    "pack" => {
+      check_count(fields, 3)
+      :pack(read_name(fields[0]), read_name(fields[1]), read_kg(fields[2]))
+    }
+    "rework" => {
+      check_count(fields, 3)
+      :rework(read_name(fields[0]), read_name(fields[1]), read_kg(fields[2]))
+    }
+    "clean" => {
+      check_count(fields, 2)
+      :clean(read_name(fields[0]), read_mode(fields[1]))
+    }
+    else => fail Malformed.verb
+  }
+}
+
+fn check_count(fields: [[u8]], count: Int) {
+  if fields.size < count { fail Malformed.missing }
+  if fields.size > count { fail Malformed.extra }
+}
+
+fn read_name(field: [u8]) -> Str { parse_name(field) else fail Malformed.name }
+
+fn read_kg(field: [u8]) -> Kg {
+  if field.starts_with("0") { fail Malformed.kg }
+  number = field.parse_digits(10) else fail Malformed.kg
+  Kg.of(number) else fail Malformed.kg
+}
+
+fn read_mode(field: [u8]) -> Cleanout {
+  match field {
+    "complete" => :complete
+    "partial" => :partial
+    else => fail Malformed.mode
+  }
+}
+
+// Accepts only YYYY-MM-DDTHH:MM, which is stricter than std's `time.parse`.
+fn parse_time(field: [u8]) -> Moment? {
+  [_, _, _, _, '-', _, _, '-', _, _, 'T', _, _, ':', _, _] = field else return none
+  year = try field[0..4].parse_digits(10)
+  month = try field[5..7].parse_digits(10)
+  day = try field[8..10].parse_digits(10)
+  hour = try field[11..13].parse_digits(10)
+  minute = try field[14..16].parse_digits(10)
+  if year == 0 { return none }
+
+  date = try time.Date.of(year, month, day)
+  date.at(try time.TimeOfDay.of(hour, minute, 0))
+}
