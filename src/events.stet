@@ -10,3 +10,6 @@ pub type Action =
   | pack(bin: Str, lot: Str, kg: Kg)
   | rework(lot: Str, bin: Str, kg: Kg)
   | clean(bin: Str, mode: Cleanout)
+
+// `line` is the event's line number, which starts at 1.
+pub data Event { line: Int, action: Action }

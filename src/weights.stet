@@ -3,9 +3,11 @@
 // A sum of weights. It has 128 bits so that no journal that fits in memory can overflow it.
 pub type Total = i128
 
-pub type Weights { pub readonly packed: Total = 0, pub readonly reworked: Total = 0 }
+pub type Weights { pub readonly packed: Total, pub readonly reworked: Total }
   // P3: reworked never passes packed.
   claim 0 <= @reworked <= @packed
+
+pub fn Weights.new() -> Weights { Weights { packed: 0, reworked: 0 } }
 
 pub fn Weights.left(self) -> Total {
   claim result == @packed - @reworked
@@ -35,7 +37,7 @@ pub fn Weights.rework(edit self, kg: Int) -> Bool {
 }
 
 test "all that is left may be reworked, and no more" {
-  var lot = Weights {}
+  var lot = Weights()
   lot.pack(500)
   expect not lot.rework(501) and lot.left() == 500
   expect lot.rework(200) and lot.rework(300) and lot.left() == 0
@@ -45,7 +47,7 @@ test "all that is left may be reworked, and no more" {
 }
 
 test "totals stay exact past 64 bits" {
-  var lot = Weights {}
+  var lot = Weights()
   for _ in 0..3 { lot.pack(Int.max_value()) }
   expect "{lot.left()}" == "27670116110564327421"
 }

@@ -1,0 +1,76 @@
+// Reads a whole journal, and makes the checks of R10 that depend on earlier lines.
+import ./events { Action, Event }
+import ./syntax { Entry, Malformed }
+import ./weights { Weights }
+
+// A journal in which every line is good. Only `parse` makes one.
+pub type Journal {
+  pub readonly events: List<Event> = [],  // These are in line order.
+  pub readonly deliveries: Set<Str> = Set(),
+  pub readonly lots: Map<Str, Weights> = Map(),
+  bins: Set<Str> = Set(),
+  latest_time: Moment? = none,
+}
+
+// `word` is R10's word for what's wrong with the line.
+pub data BadLine { line: Int, word: Text }
+
+table Conflict | word: Str {
+  order        | "order"
+  same_bin     | "same-bin"
+  bin_exists   | "bin-exists"
+  no_bin       | "no-bin"
+  no_lot       | "no-lot"
+  too_much     | "too-much"
+}
+
+// Fails at the first bad line.
+pub fn parse(bytes: [u8]) -> Journal {
+  var journal = Journal {}, line = 0
+  for raw_text in bytes.split('\n') {
+    line += 1
+    text = raw_text.strip_suffix("\r") else raw_text
+    entry = syntax.parse_line(text) catch e { fail BadLine { line, word: e.name } }
+    if entry is some(event) {
+      journal.add(line, event) catch e { fail BadLine { line, word: e.word } }
+    }
+  }
+
+  journal
+}
+
+fn Journal.add(edit self, line: Int, entry: Entry) {
+  from entry
+
+  if @latest_time is some(latest) and entry.time < latest { fail Conflict.order }
+  @latest_time = entry.time
+
+  match entry.action {
+    :declare(bin) => if not @bins.add(bin) { fail Conflict.bin_exists }
+    :receive(delivery, bin, _) => {
+      @check_declared(bin)
+      @deliveries.add(delivery)
+    }
+    :move(from, to, _) => {
+      if from == to { fail Conflict.same_bin }
+      @check_declared(from)
+      @check_declared(to)
+    }
+    :pack(bin, lot, kg) => {
+      @check_declared(bin)
+      @lots.get_or_insert(lot, Weights()).pack(kg)
+    }
+    :rework(lot, bin, kg) => {
+      @check_declared(bin)
+      edit lot_weights = @lots.get(lot) else fail Conflict.no_lot
+      if not lot_weights.rework(kg) { fail Conflict.too_much }
+    }
+    :clean(bin, _) => @check_declared(bin)
+  }
+
+  @events.push(Event { line, action: entry.action })
+}
+
+fn Journal.check_declared(self, bin: Str) {
+  if not @bins.has(bin) { fail Conflict.no_bin }
+}

@@ -1,0 +1,68 @@
+fn verdict(bytes: [u8]) -> Text {
+  journal = parse(bytes) catch e { return "line {e.line}: {e.word}" }
+  "events on lines {journal.events.map(event => event.line)}"
+}
+
+// Judges a journal whose events all have the same time.
+fn verdict_of(events: [Str]) -> Text {
+  verdict(events.map(event => "2024-03-01T08:00 {event}\n").join(""))
+}
+
+test "skipped lines are counted" {
+  expect verdict("") == "events on lines []"
+  expect verdict("# note\n\n \t\n2024-03-01T08:00 bin B\n") == "events on lines [4]"
+  expect verdict("# note\n\nnoon bin B\nnoon bin C") == "line 3: time"
+}
+
+test "only one CR is dropped, and only at a line's end" {
+  expect verdict("\r\n2024-03-01T08:00 bin B\r\n2024-03-01T08:00 bin C\r")
+    == "events on lines [2, 3]"
+  expect verdict("2024-03-01T08:00 bin B\r\r\n") == "line 1: name"
+  expect verdict("2024-03-01T08:00 bin B\r \n") == "line 1: name"
+  expect verdict("\r\r") == "line 1: time"
+}
+
+test "a time may equal the previous event's, but not precede it" {
+  (earlier, later) = each(
+    ("2024-03-01T08:00", "2024-03-01T08:01"),
+    ("2023-12-31T23:59", "2024-01-01T00:00"),
+    ("0001-01-01T00:00", "9999-12-31T23:59"),
+  )
+  expect verdict("{earlier} bin A\n{later} bin B\n{later} bin C") == "events on lines [1, 2, 3]"
+  expect verdict("{earlier} bin A\n{later} bin B\n#\n{earlier} bin C") == "line 4: order"
+}
+
+test "every bin that's used has to be declared first, and only once" {
+  event = each(
+    "receive D b 1",
+    "move B b 1",
+    "move b B 1",
+    "pack b L 1",
+    "rework L b 1",
+    "clean b complete",
+    "clean b partial",
+  )
+  expect verdict_of(["bin B", "pack B L 1", event, "bin b"]) == "line 3: no-bin"
+  expect verdict_of(["bin B", "clean B complete", "bin B"]) == "line 3: bin-exists"
+}
+
+test "bins, deliveries and lots are separate sets of names" {
+  expect verdict_of(["bin X", "receive X X 1", "pack X X 1", "rework X X 1"])
+    == "events on lines [1, 2, 3, 4]"
+  expect verdict_of(["bin X", "receive X X 1", "rework X X 1"]) == "line 3: no-lot"
+}
+
+test "a rework takes at most what is left at that moment" {
+  expect verdict_of(["bin B", "pack B L 500", "rework L B 500", "rework L B 1"])
+    == "line 4: too-much"
+  expect verdict_of(["bin B", "pack B L 5", "pack B M 5", "rework L B 6", "pack B L 5"])
+    == "line 4: too-much"
+}
+
+test "the first word that applies is reported" {
+  expect verdict("2024-03-01T08:01 bin B\n2024-03-01T08:00 move X X 0") == "line 2: kg"
+  expect verdict("2024-03-01T08:01 bin B\n2024-03-01T08:00 move X X 1") == "line 2: order"
+  expect verdict_of(["move X X 1"]) == "line 1: same-bin"
+  expect verdict_of(["rework L X 1"]) == "line 1: no-bin"
+  expect verdict_of(["bin B", "pack B L 1", "rework L X 2"]) == "line 3: no-bin"
+}
