@@ -13,3 +13,18 @@ pub type Action =
 
 // `line` is the event's line number, which starts at 1.
 pub data Event { line: Int, action: Action }
+
+// Somewhere that wheat can be. A bin and a lot may have the same name.
+pub type Place = bin(Str) | lot(Str)
+
+pub data Transfer { source: Place, target: Place }
+
+// Returns none unless the action takes from one place and puts into another.
+pub fn Action.transfer(self) -> Transfer? {
+  match self {
+    :move(from, to, _) => Transfer { source: :bin(from), target: :bin(to) }
+    :pack(bin, lot, _) => Transfer { source: :bin(bin), target: :lot(lot) }
+    :rework(lot, bin, _) => Transfer { source: :lot(lot), target: :bin(bin) }
+    :declare(_) | :receive(_, _, _) | :clean(_, _) => none
+  }
+}

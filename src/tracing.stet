@@ -1,0 +1,56 @@
+// Follows one delivery forward through the events (R2 to R7).
+import ./events { Action, Event, Place }
+import ./terms { cleans_out, puts_into, receives, takes_from }
+
+// The bins and lots that one delivery affects. Each has its cause (R7), as a position in the list
+// of events.
+pub type Affected = Map<Place, Size>
+
+// Applies the event at `position`.
+pub fn step(edit affected: Affected, delivery: Str, action: Action, position: Size) {
+  from action
+
+  spec before = old affected
+  spec is_from_affected = takes_from(action) is some(source) and before.has(source)
+  spec brings_wheat = receives(action, delivery) or is_from_affected
+
+  // P2, for bins and then for lots.
+  claim every name: Str {
+    bin = Place.bin(name)
+    is_reached = brings_wheat and puts_into(action) == bin
+    affected.has(bin) == (not cleans_out(action, bin) and (before.has(bin) or is_reached))
+  }
+
+  claim every name: Str {
+    lot = Place.lot(name)
+    is_packed = action is :pack(bin, packed, _) and packed == name and before.has(:bin(bin))
+    affected.has(lot) == (before.has(lot) or is_packed)
+  }
+
+  // R7: this event is the cause of what it newly affects, and a repeat changes no cause.
+  claim every place, cause in affected { cause == (before.get(place) else position) }
+
+  if action is :clean(bin, :complete) {
+    affected.swap_remove(:bin(bin))
+  } else if reached_place(affected, delivery, action) is some(place) and not affected.has(place) {
+    affected[place] = position
+  }
+}
+
+// Returns the place that the action may put some of the delivery into.
+fn reached_place(affected: Affected, delivery: Str, action: Action) -> Place? {
+  from action
+
+  if action is :receive(received, bin, _) and received == delivery { return :bin(bin) }
+  transfer = try action.transfer()
+  if affected.has(transfer.source) { transfer.target } else { none }
+}
+
+// Returns what the delivery affects after all of the events.
+pub fn affected_by(events: [Event], delivery: Str) -> Affected {
+  from events
+
+  var affected = Affected()
+  for position, event in events { step(edit affected, delivery, event.action, position) }
+  affected
+}

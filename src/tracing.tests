@@ -1,0 +1,45 @@
+// Lists what D affects after these actions, each with the position of its cause.
+fn affected_after(actions: [Action]) -> Text {
+  events = List.filled_by(actions.size, at => Event { line: at + 1, action: actions[at] })
+  descriptions = affected_by(events, "D").map((place, cause) => match place {
+    :bin(name) => "bin {name} {cause}"
+    :lot(name) => "lot {name} {cause}"
+  })
+
+  descriptions.sorted().join(", ")
+}
+
+test "a move passes a delivery on, and its source keeps it" {
+  expect affected_after([:receive("D", "A", 1), :move("A", "B", 9)]) == "bin A 0, bin B 1"
+  expect affected_after([:move("A", "B", 1), :receive("D", "A", 1)]) == "bin A 1"
+  expect affected_after([:receive("D", "B", 1), :move("A", "B", 1)]) == "bin B 0"
+  expect affected_after([:receive("E", "A", 1), :move("A", "B", 1)]) == ""
+}
+
+test "only a complete cleanout clears a bin, and it clears no other place" {
+  expect affected_after([:receive("D", "A", 1), :clean("A", :partial)]) == "bin A 0"
+  expect affected_after([
+    :receive("D", "A", 1),
+    :move("A", "B", 1),
+    :pack("A", "A", 1),
+    :clean("A", :complete),
+  ]) == "bin B 1, lot A 2"
+}
+
+test "a repeat keeps the cause, unless a cleanout came between" {
+  expect affected_after([:receive("D", "A", 1), :receive("D", "A", 1)]) == "bin A 0"
+  expect affected_after([:receive("D", "A", 1), :clean("A", :complete), :receive("D", "A", 1)])
+    == "bin A 2"
+}
+
+test "rework passes on only what the lot holds by then" {
+  var actions: List<Action> = [
+    :pack("F1", "L", 99),
+    :rework("L", "F2", 50),
+    :receive("D", "F1", 1),
+    :pack("F1", "L", 1),
+  ]
+  expect affected_after(actions) == "bin F1 2, lot L 3"
+  actions.push(:rework("L", "F2", 10))
+  expect affected_after(actions) == "bin F1 2, bin F2 4, lot L 3"
+}
