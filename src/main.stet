@@ -4,25 +4,31 @@
 import io
 import system { Setting }
 import ./journal { BadLine }
-import ./reports { Query }
+import ./reports { Query, Unknown }
+import ./syntax
 
 // Each case's name is the line that goes to standard error.
 table Failure | exit_code: u8 {
   usage       | 2
+  name        | 2
   unreadable  | 3
   output      | 6
 }
 
 const bad_line_exit_code = 4
+const unknown_exit_code = 5
 
 // The arguments are matched by hand because there are no options, not even --help or --.
 // Returns the query, and the arguments that follow its own.
 fn parse_query(args: [Setting]) -> (Query, [Setting]) {
   match args.map(arg => arg[..]) {
     ["check"] | ["check", _] => (:check, args[1..])
+    ["forward", _] | ["forward", _, _] => (:forward(read_name(args[1])), args[2..])
     else => fail Failure.usage
   }
 }
+
+fn read_name(argument: Str) -> Str { syntax.parse_name(argument) else fail Failure.name }
 
 fn read_journal(file: Setting?) -> List<u8> {
   path: Path? = if file is some(name) and name != "-" { "{name}" } else { none }
@@ -47,6 +53,7 @@ fn main() -> u8 {
     return match e {
       Failure(failure) => complain(failure.exit_code, failure.name)
       BadLine(bad) => complain(bad_line_exit_code, "line {bad.line}: {bad.word}")
+      Unknown(unknown) => complain(unknown_exit_code, unknown.word)
     }
   }
 

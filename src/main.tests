@@ -76,3 +76,54 @@ test "output that can't be written" with scenarios {
     expect process.wait_for_exit(1m) == 6
   })
 }
+
+test "forward lists the affected lots and bins" with scenarios {
+  with_tool(() => {
+    expect run_command("forward D1 j.txt") == printed([
+      "delivery D1",
+      "lot L1 line 5 packed 3000 reworked 200 left 2800",
+      "lot L3 line 10 packed 100 reworked 0 left 100",
+      "bin F1 line 9",
+      "bin S1 line 3",
+      "total lots 2 bins 2 left 2900",
+    ])
+
+    untidy = "# note\r\n2024-02-29T08:00 bin B\r\n\r\n2024-02-29T08:01\treceive D1 B 10\r\n"
+      + "2024-02-29T08:02 clean B partial\r\n2024-02-29T08:03 pack B L1 10"
+    expect run_command("forward D1", input: untidy) == printed([
+      "delivery D1",
+      "lot L1 line 6 packed 10 reworked 0 left 10",
+      "bin B line 4",
+      "total lots 1 bins 1 left 10",
+    ])
+  })
+}
+
+test "forward sorts by bytes, and lists a lot that has nothing left" with scenarios {
+  input = journal_of([
+    "bin B", "receive D B 1", "pack B a 500", "pack B L9 1", "pack B L10 2", "rework a B 500",
+    "clean B complete",
+  ])
+  with_tool(() => {
+    expect run_command("forward D", input: input) == printed([
+      "delivery D",
+      "lot L10 line 5 packed 2 reworked 0 left 2",
+      "lot L9 line 4 packed 1 reworked 0 left 1",
+      "lot a line 3 packed 500 reworked 500 left 0",
+      "total lots 3 bins 0 left 3",
+    ])
+  })
+}
+
+test "forward's failures, in their order" with scenarios {
+  with_tool(() => {
+    expect run_command("forward") == failure(2, "usage")
+    expect run_command("forward -D absent.txt more") == failure(2, "usage")
+    expect run_command("forward -D absent.txt") == failure(2, "name")
+    expect run_command("forward D9 absent.txt") == failure(3, "unreadable")
+    expect run_command("forward D9", input: "noon") == failure(4, "line 1: time")
+    expect run_command("forward D9", input: journal_of(["bin B", "receive D1 B 5"]))
+      == failure(5, "no-delivery")
+    expect run_command("forward L1 j.txt") == failure(5, "no-delivery")
+  })
+}

@@ -1,10 +1,45 @@
 // Writes each command's output.
 import ./journal { Journal }
+import ./tracing
+import ./weights { Total }
 
-pub type Query = | check
+pub type Query = check | forward(delivery: Str)
+
+// The query names something that the journal doesn't have.
+pub table Unknown | word: Str {
+  delivery        | "no-delivery"
+}
 
 pub fn answer(journal: Journal, query: Query) -> Text {
   match query {
     :check => "ok {journal.events.size} events\n"
+    :forward(delivery) => forward(journal, delivery)
   }
+}
+
+fn forward(journal: Journal, delivery: Str) -> Text {
+  if not journal.deliveries.has(delivery) { fail Unknown.delivery }
+
+  var lots = List<(Str, Int)>(), bins = List<(Str, Int)>()
+  for place, cause in tracing.affected_by(journal.events, delivery) {
+    line = journal.events[cause].line
+    match place {
+      :lot(lot) => lots.push((lot, line))
+      :bin(bin) => bins.push((bin, line))
+    }
+  }
+
+  lots.sort()
+  bins.sort()
+
+  var report = "delivery {delivery}\n", total_left: Total = 0
+  for (lot, line) in lots {
+    kg = journal.lots[lot]
+    report.add("lot {lot} line {line} packed {kg.packed} reworked {kg.reworked} left {kg.left()}\n")
+    total_left += kg.left()
+  }
+
+  for (bin, line) in bins { report.add("bin {bin} line {line}\n") }
+  report.add("total lots {lots.size} bins {bins.size} left {total_left}\n")
+  report
 }
