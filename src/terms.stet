@@ -1,6 +1,6 @@
 // The terms of SPEC.md's promises, for claims to use. They call nothing of the program's, so that
 // a slip in the code can't change what's claimed of it.
-import ./events { Action, Place }
+import ./events { Action, Event, Place }
 
 pub spec fn receives(action: Action, delivery: Str) -> Bool {
   action is :receive(received, _, _) and received == delivery
@@ -24,4 +24,75 @@ pub spec fn puts_into(action: Action) -> Place? {
 
 pub spec fn cleans_out(action: Action, place: Place) -> Bool {
   action is :clean(bin, :complete) and place == :bin(bin)
+}
+
+// Whether the event at `position` puts into the place, and no later event before `end` is a
+// complete cleanout of it.
+pub spec fn stays_in(events: [Event], position: Int, place: Place, end: Int) -> Bool {
+  0 <= position < end <= events.size
+    and puts_into(events[position].action) == place
+    and every between in position + 1..end { not cleans_out(events[between].action, place) }
+}
+
+// Whether the later event takes from the very place that the earlier one put into, with no
+// complete cleanout of it between the two.
+pub spec fn follows(events: [Event], earlier: Int, later: Int) -> Bool {
+  0 <= later < events.size
+    and takes_from(events[later].action) is some(place)
+    and stays_in(events, earlier, place, later)
+}
+
+// Whether these positions start at a receive of the delivery, and each follows the one before.
+pub spec fn is_chain(events: [Event], delivery: Str, chain: [Int]) -> Bool {
+  chain.size > 0
+    and 0 <= chain[0] < events.size
+    and receives(events[chain[0]].action, delivery)
+    and every i in 1..chain.size { follows(events, chain[i - 1], chain[i]) }
+}
+
+// P1's chain, which ends with a pack into the lot.
+pub spec fn is_chain_to_lot(events: [Event], delivery: Str, chain: [Int], lot: Str) -> Bool {
+  is_chain(events, delivery, chain)
+    and events.get(chain[chain.size - 1]) is some(last)
+    and last.action is :pack(_, packed, _)
+    and packed == lot
+}
+
+// A chain whose wheat is still in the place just before the event at `end`.
+pub spec fn reaches(events: [Event], delivery: Str, chain: [Int], place: Place, end: Int) -> Bool {
+  is_chain(events, delivery, chain) and stays_in(events, chain[chain.size - 1], place, end)
+}
+
+// A list of any length, for an `any` to range over.
+pub spec data Chain { positions: List<Int> }
+
+// R7: the position of the place's cause just before the event at `end`, if it's affected then.
+pub spec fn cause_before(events: [Event], delivery: Str, place: Place, end: Int) -> Int? {
+  decreases end
+  claim if result is some(cause) { 0 <= cause < end }
+
+  if not 0 < end <= events.size { return none }
+  last = end - 1
+  action = events[last].action
+  if cleans_out(action, place) { return none }
+  if cause_before(events, delivery, place, last) is some(cause) { return cause }
+
+  is_from_affected =
+    takes_from(action) is some(source) and cause_before(events, delivery, source, last) is not none
+  if puts_into(action) == place and (receives(action, delivery) or is_from_affected) {
+    last
+  } else {
+    none
+  }
+}
+
+// R9: the chain that steps back from the event at `position`, oldest first.
+pub spec fn chain_from(events: [Event], delivery: Str, position: Int) -> [Int] {
+  decreases position
+  claim result.size > 0 and result[result.size - 1] == position
+
+  event = events.get(position) else return [position]
+  source = takes_from(event.action) else return [position]
+  cause = cause_before(events, delivery, source, position) else return [position]
+  chain_from(events, delivery, cause) + [position]
 }

@@ -1,6 +1,9 @@
 // Follows one delivery forward through the events (R2 to R7).
 import ./events { Action, Event, Place }
-import ./terms { cleans_out, puts_into, receives, takes_from }
+import ./lemmas
+import ./terms {
+  Chain, cause_before, cleans_out, is_chain_to_lot, puts_into, reaches, receives, takes_from,
+}
 
 // The bins and lots that one delivery affects. Each has its cause (R7), as a position in the list
 // of events.
@@ -50,7 +53,38 @@ fn reached_place(affected: Affected, delivery: Str, action: Action) -> Place? {
 pub fn affected_by(events: [Event], delivery: Str) -> Affected {
   from events
 
+  // P1: a lot is affected exactly when a chain of events links it to the delivery.
+  claim every lot: Str {
+    result.has(:lot(lot))
+      == any chain: Chain { is_chain_to_lot(events, delivery, chain.positions, lot) }
+  } by {
+    lemmas.lot_has_cause_if_chained(events, delivery, lot)
+  }
+
+  // So is a bin, if it has had no complete cleanout since the chain's last event.
+  claim every bin: Str {
+    result.has(:bin(bin)) == any chain: Chain {
+      reaches(events, delivery, chain.positions, :bin(bin), events.size)
+    }
+  } by {
+    lemmas.has_cause_if_reached(events, delivery, :bin(bin))
+  }
+
+  claim has_causes(result, events, delivery, events.size)
+
   var affected = Affected()
-  for position, event in events { step(edit affected, delivery, event.action, position) }
+  for position, event in events {
+    invariant has_causes(affected, events, delivery, position)
+
+    step(edit affected, delivery, event.action, position)
+  }
+
   affected
+}
+
+// Whether these are exactly R7's causes, as they stand just before the event at `end`.
+spec fn has_causes(affected: Affected, events: [Event], delivery: Str, end: Int) -> Bool {
+  every place: Place {
+    affected.get(place) == cause_before(events, delivery, place, end)
+  }
 }

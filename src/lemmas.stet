@@ -1,0 +1,96 @@
+// Shows that a place has a cause (R7) exactly when some chain of events reaches it (P1).
+import ./events { Event, Place }
+import ./terms {
+  Chain, cause_before, chain_from, follows, is_chain, is_chain_to_lot, puts_into, reaches, receives,
+  stays_in, takes_from,
+}
+
+// Whether the event at `position` puts some of the delivery somewhere.
+spec fn brings_wheat(events: [Event], delivery: Str, position: Int) -> Bool {
+  events.get(position) is some(event)
+    and (receives(event.action, delivery)
+      or (takes_from(event.action) is some(source)
+        and cause_before(events, delivery, source, position) is not none))
+}
+
+proof fn cause_brought_wheat(events: [Event], delivery: Str, place: Place, end: Int) {
+  decreases end
+  claim if cause_before(events, delivery, place, end) is some(cause) {
+    brings_wheat(events, delivery, cause) and stays_in(events, cause, place, end)
+  }
+
+  if end > 0 { cause_brought_wheat(events, delivery, place, end - 1) }
+}
+
+proof fn wheat_leaves_cause(events: [Event], delivery: Str, position: Int, place: Place, end: Int) {
+  require brings_wheat(events, delivery, position), stays_in(events, position, place, end)
+  decreases end
+  claim cause_before(events, delivery, place, end) is not none
+
+  if end > position + 1 {
+    wheat_leaves_cause(events, delivery, position, place, end - 1)
+  }
+}
+
+// Stepping back from a cause finds a chain, so nothing is affected without one.
+pub proof fn cause_has_chain(events: [Event], delivery: Str, place: Place, end: Int) {
+  decreases end
+  claim if cause_before(events, delivery, place, end) is some(cause) {
+    reaches(events, delivery, chain_from(events, delivery, cause), place, end)
+  }
+
+  cause_brought_wheat(events, delivery, place, end)
+  if cause_before(events, delivery, place, end) is some(cause)
+      and takes_from(events[cause].action) is some(source) {
+    cause_has_chain(events, delivery, source, cause)
+  }
+}
+
+// Every event of a chain brings wheat, so nothing that a chain reaches is missed.
+proof fn chain_brings_wheat(events: [Event], delivery: Str, chain: [Int], index: Int) {
+  require is_chain(events, delivery, chain), 0 <= index < chain.size
+  decreases index
+  claim brings_wheat(events, delivery, chain[index])
+
+  if index > 0 {
+    chain_brings_wheat(events, delivery, chain, index - 1)
+    prove follows(events, chain[index - 1], chain[index])
+    if takes_from(events[chain[index]].action) is some(source) {
+      wheat_leaves_cause(events, delivery, chain[index - 1], source, chain[index])
+    }
+  }
+}
+
+pub proof fn has_cause_if_reached(events: [Event], delivery: Str, place: Place) {
+  spec end = events.size
+  claim (cause_before(events, delivery, place, end) is not none)
+    == any chain: Chain { reaches(events, delivery, chain.positions, place, end) }
+
+  if cause_before(events, delivery, place, end) is some(cause) {
+    cause_has_chain(events, delivery, place, end)
+    found = Chain { positions: chain_from(events, delivery, cause) }
+    prove reaches(events, delivery, found.positions, place, end)
+  }
+
+  prove every chain: Chain {
+    if reaches(events, delivery, chain.positions, place, end) {
+      cause_before(events, delivery, place, end) is not none
+    }
+  } by {
+    last = chain.positions.size - 1
+    chain_brings_wheat(events, delivery, chain.positions, last)
+    wheat_leaves_cause(events, delivery, chain.positions[last], place, end)
+  }
+}
+
+// No event cleans out a lot, so a chain reaches one exactly when it ends by packing it.
+pub proof fn lot_has_cause_if_chained(events: [Event], delivery: Str, lot: Str) {
+  claim (cause_before(events, delivery, :lot(lot), events.size) is not none)
+    == any chain: Chain { is_chain_to_lot(events, delivery, chain.positions, lot) }
+
+  has_cause_if_reached(events, delivery, :lot(lot))
+  prove every chain: Chain {
+    is_chain_to_lot(events, delivery, chain.positions, lot)
+      == reaches(events, delivery, chain.positions, :lot(lot), events.size)
+  }
+}
