@@ -24,6 +24,7 @@ fn parse_query(args: [Setting]) -> (Query, [Setting]) {
   match args.map(arg => arg[..]) {
     ["check"] | ["check", _] => (:check, args[1..])
     ["forward", _] | ["forward", _, _] => (:forward(read_name(args[1])), args[2..])
+    ["back", _] | ["back", _, _] => (:back(read_name(args[1])), args[2..])
     else => fail Failure.usage
   }
 }

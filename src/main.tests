@@ -127,3 +127,25 @@ test "forward's failures, in their order" with scenarios {
     expect run_command("forward L1 j.txt") == failure(5, "no-delivery")
   })
 }
+
+test "back lists the deliveries that affect a lot" with scenarios {
+  with_tool(() => {
+    input =
+      journal_of(["bin B", "receive D2 B 10", "pack B L1 4", "receive D1 B 10", "pack B L1 4"])
+    expect run_command("back L1 -", input: input)
+      == printed(["lot L1", "delivery D1 line 5", "delivery D2 line 3", "total deliveries 2"])
+    expect run_command("back L", input: journal_of(["bin B", "pack B L 1"]))
+      == printed(["lot L", "total deliveries 0"])
+  })
+}
+
+test "back's failures, in their order" with scenarios {
+  with_tool(() => {
+    expect run_command("back") == failure(2, "usage")
+    expect run_command("back '' absent.txt more") == failure(2, "usage")
+    expect run_command("back '' absent.txt") == failure(2, "name")
+    expect run_command("back L9 absent.txt") == failure(3, "unreadable")
+    expect run_command("back L9", input: "noon") == failure(4, "line 1: time")
+    expect run_command("back D1 j.txt") == failure(5, "no-lot")
+  })
+}

@@ -1,19 +1,22 @@
 // Writes each command's output.
 import ./journal { Journal }
+import ./origins
 import ./tracing
 import ./weights { Total }
 
-pub type Query = check | forward(delivery: Str)
+pub type Query = check | forward(delivery: Str) | back(lot: Str)
 
 // The query names something that the journal doesn't have.
 pub table Unknown | word: Str {
   delivery        | "no-delivery"
+  lot             | "no-lot"
 }
 
 pub fn answer(journal: Journal, query: Query) -> Text {
   match query {
     :check => "ok {journal.events.size} events\n"
     :forward(delivery) => forward(journal, delivery)
+    :back(lot) => back(journal, lot)
   }
 }
 
@@ -41,5 +44,20 @@ fn forward(journal: Journal, delivery: Str) -> Text {
 
   for (bin, line) in bins { report.add("bin {bin} line {line}\n") }
   report.add("total lots {lots.size} bins {bins.size} left {total_left}\n")
+  report
+}
+
+fn back(journal: Journal, lot: Str) -> Text {
+  if not journal.lots.has(lot) { fail Unknown.lot }
+
+  var causes = origins.deliveries_in(journal.events, lot).into_list()
+  causes.sort()
+
+  var report = "lot {lot}\n"
+  for (delivery, cause) in causes {
+    report.add("delivery {delivery} line {journal.events[cause].line}\n")
+  }
+
+  report.add("total deliveries {causes.size}\n")
   report
 }
