@@ -11,8 +11,8 @@ pub type Action =
   | rework(lot: Str, bin: Str, kg: Kg)
   | clean(bin: Str, mode: Cleanout)
 
-// `line` is the event's line number, which starts at 1.
-pub data Event { line: Int, action: Action }
+// `line` is the event's line number, which starts at 1, and `text` is that line without its ending.
+pub data Event { line: Int, text: [u8], action: Action }
 
 // Somewhere that wheat can be. A bin and a lot may have the same name.
 pub type Place = bin(Str) | lot(Str)

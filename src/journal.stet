@@ -32,15 +32,15 @@ pub fn parse(bytes: [u8]) -> Journal {
     text = raw_text.strip_suffix("\r") else raw_text
     entry = syntax.parse_line(text) catch e { fail BadLine { line, word: e.name } }
     if entry is some(event) {
-      journal.add(line, event) catch e { fail BadLine { line, word: e.word } }
+      journal.add(line, text, event) catch e { fail BadLine { line, word: e.word } }
     }
   }
 
   journal
 }
 
-fn Journal.add(edit self, line: Int, entry: Entry) {
-  from entry
+fn Journal.add(edit self, line: Int, text: [u8], entry: Entry) {
+  from text, entry
 
   if @latest_time is some(latest) and entry.time < latest { fail Conflict.order }
   @latest_time = entry.time
@@ -68,7 +68,7 @@ fn Journal.add(edit self, line: Int, entry: Entry) {
     :clean(bin, _) => @check_declared(bin)
   }
 
-  @events.push(Event { line, action: entry.action })
+  @events.push(Event { line, text, action: entry.action })
 }
 
 fn Journal.check_declared(self, bin: Str) {

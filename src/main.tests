@@ -149,3 +149,56 @@ test "back's failures, in their order" with scenarios {
     expect run_command("back D1 j.txt") == failure(5, "no-lot")
   })
 }
+
+test "why prints the chain, oldest first" with scenarios {
+  with_tool(() => {
+    expect run_command("why D1 L3 j.txt") == printed([
+      "3 2024-03-01T08:00 receive D1 S1 20000",
+      "4 2024-03-01T09:00 move S1 F1 5000",
+      "5 2024-03-01T10:00 pack F1 L1 3000",
+      "9 2024-03-01T14:00 rework L1 F1 200",
+      "10 2024-03-01T15:00 pack F1 L3 100",
+    ])
+
+    cleaned = journal_of(["bin B", "receive D1 B 10", "clean B complete", "pack B L1 4"])
+    expect run_command("why D1 L1", input: cleaned) == printed(["not affected"])
+  })
+}
+
+test "why joins an event's fields with single spaces" with scenarios {
+  input = "2024-03-01T08:00 bin B\n#\n\t2024-03-01T08:00  receive\tD B 1 \r\n"
+    + "2024-03-01T08:00 pack B L 1\r"
+  with_tool(() => {
+    expect run_command("why D L", input: input)
+      == printed(["3 2024-03-01T08:00 receive D B 1", "4 2024-03-01T08:00 pack B L 1"])
+  })
+}
+
+test "why's failures, in their order" with scenarios {
+  with_tool(() => {
+    expect run_command("why ?") == failure(2, "usage")
+    expect run_command("why ? ? absent.txt more") == failure(2, "usage")
+    expect run_command("why ? L1 absent.txt") == failure(2, "name")
+    expect run_command("why D1 ? absent.txt") == failure(2, "name")
+    expect run_command("why D9 L9 absent.txt") == failure(3, "unreadable")
+    expect run_command("why D9 L9", input: "noon") == failure(4, "line 1: time")
+    expect run_command("why D9 L9 j.txt") == failure(5, "no-delivery")
+    expect run_command("why D1 L9 j.txt") == failure(5, "no-lot")
+  })
+}
+
+test "a partial clean clears nothing, and a complete one clears only its bin" with scenarios {
+  input = journal_of([
+    "bin S1", "bin S2", "bin F1", "receive D1 S1 9", "receive D2 S2 9", "move S1 F1 9",
+    "clean F1 partial", "move S2 F1 4", "pack F1 L2 4", "clean F1 complete", "move S2 F1 5",
+    "pack F1 L3 5",
+  ])
+  with_tool(() => {
+    expect run_command("back L2", input: input)
+      == printed(["lot L2", "delivery D1 line 9", "delivery D2 line 9", "total deliveries 2"])
+    expect run_command("back L3", input: input)
+      == printed(["lot L3", "delivery D2 line 12", "total deliveries 1"])
+    expect run_command("forward D1", input: input).stdout.contains("\nbin S1 line 4\n")
+    expect run_command("why D1 L3", input: input) == printed(["not affected"])
+  })
+}

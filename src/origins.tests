@@ -2,7 +2,7 @@ import ./events { Action }
 
 // Lists the deliveries that affect L after these actions, each with the position of its cause.
 fn origins_after(actions: [Action]) -> Text {
-  events = List.filled_by(actions.size, at => Event { line: at + 1, action: actions[at] })
+  events = List.filled_by(actions.size, at => Event { line: at + 1, text: "", action: actions[at] })
   deliveries_in(events, "L").map((delivery, cause) => "{delivery} {cause}").sorted().join(", ")
 }
 

@@ -1,10 +1,11 @@
 // Writes each command's output.
 import ./journal { Journal }
 import ./origins
+import ./syntax
 import ./tracing
 import ./weights { Total }
 
-pub type Query = check | forward(delivery: Str) | back(lot: Str)
+pub type Query = check | forward(delivery: Str) | back(lot: Str) | why(delivery: Str, lot: Str)
 
 // The query names something that the journal doesn't have.
 pub table Unknown | word: Str {
@@ -17,6 +18,7 @@ pub fn answer(journal: Journal, query: Query) -> Text {
     :check => "ok {journal.events.size} events\n"
     :forward(delivery) => forward(journal, delivery)
     :back(lot) => back(journal, lot)
+    :why(delivery, lot) => why(journal, delivery, lot)
   }
 }
 
@@ -59,5 +61,19 @@ fn back(journal: Journal, lot: Str) -> Text {
   }
 
   report.add("total deliveries {causes.size}\n")
+  report
+}
+
+fn why(journal: Journal, delivery: Str, lot: Str) -> Text {
+  if not journal.deliveries.has(delivery) { fail Unknown.delivery }
+  if not journal.lots.has(lot) { fail Unknown.lot }
+
+  chain = tracing.chain_to(journal.events, delivery, lot) else return "not affected\n"
+  var report = ""
+  for position in chain {
+    event = journal.events[position]
+    report.add("{event.line} {syntax.tidy_text(event.text)}\n")
+  }
+
   report
 }

@@ -33,6 +33,11 @@ pub fn parse_name(field: [u8]) -> Str? {
   field.utf8()
 }
 
+// Joins the fields of a line that `parse_line` read as an event, with single spaces.
+pub fn tidy_text(line: [u8]) -> Text {
+  leading_fields(line).join(" ").into_text() else panic("an event's fields are ASCII")
+}
+
 fn leading_fields(line: [u8]) -> List<[u8]> {
   var fields = List<[u8]>(), start = line.skip(0, blanks)
   while start < line.size and fields.size < max_fields_needed {

@@ -88,3 +88,31 @@ spec fn has_causes(affected: Affected, events: [Event], delivery: Str, end: Int)
     affected.get(place) == cause_before(events, delivery, place, end)
   }
 }
+
+// Returns the positions of R9's chain, oldest first, or none if the lot is unaffected.
+pub fn chain_to(events: [Event], delivery: Str, lot: Str) -> List<Size>? {
+  // A cleanout can change a bin's cause later, so each event keeps its source's cause as it stood.
+  var affected = Affected(), source_causes = List<Size?>()
+  for position, event in events {
+    source_causes.push(source_cause(affected, event.action))
+    step(edit affected, delivery, event.action, position)
+  }
+
+  step_back(source_causes, try affected.get(:lot(lot)))
+}
+
+fn source_cause(affected: Affected, action: Action) -> Size? {
+  transfer = try action.transfer()
+  affected.get(transfer.source)
+}
+
+fn step_back(source_causes: [Size?], last: Size) -> List<Size> {
+  var chain: List<Size> = [last], position = last
+  while source_causes[position] is some(cause) {
+    chain.push(cause)
+    position = cause
+  }
+
+  chain.reverse()
+  chain
+}

@@ -1,6 +1,6 @@
 // Lists what D affects after these actions, each with the position of its cause.
 fn affected_after(actions: [Action]) -> Text {
-  events = List.filled_by(actions.size, at => Event { line: at + 1, action: actions[at] })
+  events = List.filled_by(actions.size, at => Event { line: at + 1, text: "", action: actions[at] })
   descriptions = affected_by(events, "D").map((place, cause) => match place {
     :bin(name) => "bin {name} {cause}"
     :lot(name) => "lot {name} {cause}"
