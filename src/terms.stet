@@ -86,13 +86,17 @@ pub spec fn cause_before(events: [Event], delivery: Str, place: Place, end: Int)
   }
 }
 
+// R9: the cause, as it stood just before the event at `position`, of the place that it took from.
+pub spec fn source_cause_at(events: [Event], delivery: Str, position: Int) -> Int? {
+  event = try events.get(position)
+  cause_before(events, delivery, try takes_from(event.action), position)
+}
+
 // R9: the chain that steps back from the event at `position`, oldest first.
 pub spec fn chain_from(events: [Event], delivery: Str, position: Int) -> [Int] {
   decreases position
   claim result.size > 0 and result[result.size - 1] == position
 
-  event = events.get(position) else return [position]
-  source = takes_from(event.action) else return [position]
-  cause = cause_before(events, delivery, source, position) else return [position]
+  cause = source_cause_at(events, delivery, position) else return [position]
   chain_from(events, delivery, cause) + [position]
 }

@@ -2,7 +2,8 @@
 import ./events { Action, Event, Place }
 import ./lemmas
 import ./terms {
-  Chain, cause_before, cleans_out, is_chain_to_lot, puts_into, reaches, receives, takes_from,
+  Chain, cause_before, chain_from, cleans_out, is_chain_to_lot, puts_into, reaches, receives,
+  source_cause_at, takes_from,
 }
 
 // The bins and lots that one delivery affects. Each has its cause (R7), as a position in the list
@@ -90,29 +91,46 @@ spec fn has_causes(affected: Affected, events: [Event], delivery: Str, end: Int)
 }
 
 // Returns the positions of R9's chain, oldest first, or none if the lot is unaffected.
-pub fn chain_to(events: [Event], delivery: Str, lot: Str) -> List<Size>? {
+pub fn chain_to(events: [Event], delivery: Str, lot: Str) -> List<Int>? {
+  spec lot_cause = cause_before(events, delivery, :lot(lot), events.size)
+  claim (result is none) == (lot_cause is none)
+  claim if result is some(chain) and lot_cause is some(cause) {
+    chain == chain_from(events, delivery, cause)
+  }
+
+  // Whatever R9 says, the chain is never false evidence.
+  claim if result is some(chain) { is_chain_to_lot(events, delivery, chain, lot) } by {
+    lemmas.cause_has_chain(events, delivery, :lot(lot), events.size)
+  }
+
   // A cleanout can change a bin's cause later, so each event keeps its source's cause as it stood.
   var affected = Affected(), source_causes = List<Size?>()
   for position, event in events {
+    invariant has_causes(affected, events, delivery, position)
+    invariant source_causes.size == position
+    invariant every earlier in 0..position {
+      source_causes[earlier] == source_cause_at(events, delivery, earlier)
+    }
+
     source_causes.push(source_cause(affected, event.action))
     step(edit affected, delivery, event.action, position)
   }
 
-  step_back(source_causes, try affected.get(:lot(lot)))
+  last = try affected.get(:lot(lot))
+  var newest_first: List<Int> = [last], oldest: Size = last
+  while source_causes[oldest] is some(cause) {
+    invariant oldest < events.size and newest_first.last() == oldest
+    invariant chain_from(events, delivery, last)
+      == chain_from(events, delivery, oldest) + newest_first.reversed()[1..]
+
+    newest_first.push(cause)
+    oldest = cause
+  }
+
+  newest_first.reversed()
 }
 
 fn source_cause(affected: Affected, action: Action) -> Size? {
   transfer = try action.transfer()
   affected.get(transfer.source)
-}
-
-fn step_back(source_causes: [Size?], last: Size) -> List<Size> {
-  var chain: List<Size> = [last], position = last
-  while source_causes[position] is some(cause) {
-    chain.push(cause)
-    position = cause
-  }
-
-  chain.reverse()
-  chain
 }
