@@ -1,5 +1,6 @@
 // These tests run the real main on a simulated machine.
-import server/scenarios { CommandResult, run_command, start_command }
+import server/scenarios { CommandResult, read_file, run_command, start_command, write_file }
+import ./model { random_mill }
 
 const mill = """
   2024-03-01T08:00 bin S1
@@ -200,5 +201,49 @@ test "a partial clean clears nothing, and a complete one clears only its bin" wi
       == printed(["lot L3", "delivery D2 line 12", "total deliveries 1"])
     expect run_command("forward D1", input: input).stdout.contains("\nbin S1 line 4\n")
     expect run_command("why D1 L3", input: input) == printed(["not affected"])
+  })
+}
+
+const every_command: List<Text> = ["check", "forward a", "back a", "why a a"]
+
+// Each line is bad anywhere after the declarations of a random mill, which has a bin "a".
+table Mistake | word: Str    | line: Str {
+  time        | "time"       | "2023-02-29T08:00 bin new"
+  missing     | "missing"    | "2024-03-01T08:00"
+  verb        | "verb"       | "2024-03-01T08:00 grind a"
+  extra       | "extra"      | "2024-03-01T08:00 bin new 1"
+  bad_name    | "name"       | "2024-03-01T08:00 bin _"
+  kg          | "kg"         | "2024-03-01T08:00 receive a a 0"
+  mode        | "mode"       | "2024-03-01T08:00 clean a full"
+  order       | "order"      | "2024-03-01T07:59 bin new"
+  same_bin    | "same-bin"   | "2024-03-01T08:00 move a a 1"
+  bin_exists  | "bin-exists" | "2024-03-01T08:00 bin a"
+  no_bin      | "no-bin"     | "2024-03-01T08:00 pack new a 1"
+  no_lot      | "no-lot"     | "2024-03-01T08:00 rework new a 1"
+  too_much    | "too-much"   | "2024-03-01T08:00 rework small a 2"
+}
+
+test "P6: a bad line anywhere stops every command, and no run changes the journal" (
+  seed: u32,
+  mistake: Mistake,
+  offset: u8,
+) with scenarios {
+  var lines = copy random_mill(seed, 40).lines
+  lines.insert(model.names.size, "2024-03-01T08:00 pack a small 1")
+  good = lines.join("\n")
+
+  first_position = model.names.size + 1
+  position = first_position + Int(offset) % (lines.size - first_position + 1)
+  lines.insert(position, mistake.line)
+  bad = lines.join("\n")
+
+  with_tool(() => {
+    write_file("good", good)
+    write_file("bad", bad)
+    for command in every_command {
+      expect run_command("{command} bad") == failure(4, "line {position + 1}: {mistake.word}")
+      _ = run_command("{command} good")
+      expect read_file("bad") == bad and read_file("good") == good
+    }
   })
 }

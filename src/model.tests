@@ -1,0 +1,126 @@
+// A slow, plain mill, written from SPEC.md's rules. It makes up valid journals, and knows what each
+// command should print for them. It calls nothing of the program's.
+import random
+
+// Bins, deliveries and lots share these names, which are in byte order.
+pub const names: List<Text> = ["0", "B", "a", "a.1"]
+
+// `chain` is what `why` would print, from the receive to the cause line.
+data Cause { line: Int, chain: Text }
+
+// The keys of `bins` and `lots` are (delivery, name).
+pub type Mill {
+  pub readonly lines: List<Text> = [],
+  pub readonly received: Set<Text> = Set(),
+  pub readonly packed: Map<Text, Int> = Map(),
+  reworked: Map<Text, Int> = Map(),
+  bins: Map<(Text, Text), Cause> = Map(),
+  lots: Map<(Text, Text), Cause> = Map(),
+}
+
+// Returns a mill after about `size` random events.
+pub fn random_mill(seed: u32, size: Int) -> Mill {
+  var mill = Mill {}, rng = random.new(seed)
+  for bin in names { _ = mill.record("bin {bin}") }
+  for _ in 0..size {
+    first = names[rng.below(names.size)]
+    second = names[rng.below(names.size)]
+    kg = if rng.below(4) == 0 { 1_000_000_000 } else { 1 + rng.below(3) }
+    match rng.below(14) {
+      0 | 1 => mill.receive(first, second, kg)
+      2..=4 => if first != second { mill.move(first, second, kg) }
+      5 | 6 => mill.pack(first, second, kg)
+      7..=9 => if kg <= mill.left(first) { mill.rework(first, second, kg) }
+      10 | 11 => mill.clean_out(first)
+      12 => _ = mill.record("clean {first} partial")
+      else => mill.lines.push(if kg == 1 { "" } else { "# note" })
+    }
+  }
+
+  mill
+}
+
+// Adds an event's line, and returns it as a chain of one.
+fn Mill.record(edit self, event: Str) -> Cause {
+  text = "2024-03-01T08:00 {event}"
+  @lines.push(text)
+  Cause { line: @lines.size, chain: "{@lines.size} {text}\n" }
+}
+
+fn Mill.receive(edit self, delivery: Text, bin: Text, kg: Int) {
+  cause = @record("receive {delivery} {bin} {kg}")
+  @received.add(delivery)
+  if not @bins.has((delivery, bin)) { @bins[(delivery, bin)] = cause }
+}
+
+fn Mill.move(edit self, from: Text, to: Text, kg: Int) {
+  event = @record("move {from} {to} {kg}")
+  pass_on(copy @bins, from, edit @bins, to, event)
+}
+
+fn Mill.pack(edit self, bin: Text, lot: Text, kg: Int) {
+  event = @record("pack {bin} {lot} {kg}")
+  @packed.get_or_insert(lot, 0) += kg
+  pass_on(@bins, bin, edit @lots, lot, event)
+}
+
+fn Mill.rework(edit self, lot: Text, bin: Text, kg: Int) {
+  event = @record("rework {lot} {bin} {kg}")
+  @reworked.get_or_insert(lot, 0) += kg
+  pass_on(@lots, lot, edit @bins, bin, event)
+}
+
+fn Mill.clean_out(edit self, bin: Text) {
+  _ = @record("clean {bin} complete")
+  @bins.retain((key, _) => key.1 != bin)
+}
+
+fn pass_on(
+  sources: Map<(Text, Text), Cause>,
+  source: Text,
+  edit targets: Map<(Text, Text), Cause>,
+  target: Text,
+  event: Cause,
+) {
+  for delivery in names {
+    earlier = sources.get((delivery, source)) else continue
+    if targets.has((delivery, target)) { continue }
+    targets[(delivery, target)] = Cause { line: event.line, chain: earlier.chain + event.chain }
+  }
+}
+
+fn Mill.left(self, lot: Text) -> Int { (@packed.get(lot) else 0) - (@reworked.get(lot) else 0) }
+
+pub fn Mill.forward(self, delivery: Text) -> Text {
+  var report = "delivery {delivery}\n", lots = 0, bins = 0, left = 0
+  for lot in names {
+    cause = @lots.get((delivery, lot)) else continue
+    report += "lot {lot} line {cause.line} packed {@packed[lot]} "
+    report += "reworked {@reworked.get(lot) else 0} left {@left(lot)}\n"
+    lots += 1
+    left += @left(lot)
+  }
+
+  for bin in names {
+    cause = @bins.get((delivery, bin)) else continue
+    report += "bin {bin} line {cause.line}\n"
+    bins += 1
+  }
+
+  report + "total lots {lots} bins {bins} left {left}\n"
+}
+
+pub fn Mill.back(self, lot: Text) -> Text {
+  var report = "lot {lot}\n", deliveries = 0
+  for delivery in names {
+    cause = @lots.get((delivery, lot)) else continue
+    report += "delivery {delivery} line {cause.line}\n"
+    deliveries += 1
+  }
+
+  report + "total deliveries {deliveries}\n"
+}
+
+pub fn Mill.why(self, delivery: Text, lot: Text) -> Text {
+  @lots.get((delivery, lot))?.chain else "not affected\n"
+}

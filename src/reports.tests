@@ -1,0 +1,86 @@
+import ./model { random_mill }
+
+// Journals range from a few events, where little is affected, to enough for long chains.
+type JournalSize = Int where 0 <= it <= 120
+
+fn ask(lines: [Text], query: Query) -> Text {
+  text = lines.join("\n")
+  answer(journal.parse(text), query)
+}
+
+// Returns a report's entries of one kind, such as "lot", as each name and its cause line.
+fn listed(report: Str, kind: Str) -> Map<Text, Text> {
+  var entries = Map<Text, Text>()
+  for line in report.lines() {
+    if line.split(' ').list() is [first, name, "line", cause, ..] and first == kind {
+      entries[name] = cause
+    }
+  }
+
+  entries
+}
+
+test "every report matches the plain model's" (seed: u32, size: JournalSize) {
+  mill = random_mill(seed, size)
+  for lot, _ in mill.packed { expect ask(mill.lines, :back(lot)) == mill.back(lot) }
+  for delivery in mill.received {
+    expect ask(mill.lines, :forward(delivery)) == mill.forward(delivery)
+    for lot, _ in mill.packed {
+      expect ask(mill.lines, :why(delivery, lot)) == mill.why(delivery, lot)
+    }
+  }
+}
+
+test "P4: forward, back and why agree" (seed: u32, size: JournalSize) {
+  mill = random_mill(seed, size)
+  for delivery in mill.received {
+    lots = listed(ask(mill.lines, :forward(delivery)), "lot")
+    for lot, _ in mill.packed {
+      deliveries = listed(ask(mill.lines, :back(lot)), "delivery")
+      expect lots.get(lot) == deliveries.get(delivery)
+
+      chain = ask(mill.lines, :why(delivery, lot))
+      expect lots.has(lot) == (chain != "not affected\n")
+      if lots.get(lot) is some(cause) { expect (try chain.lines().last()).starts_with("{cause} ") }
+    }
+  }
+}
+
+test "P5: deleting a clean never shrinks a recall" (seed: u32, size: JournalSize) {
+  mill = random_mill(seed, size)
+  for delivery in mill.received {
+    before = ask(mill.lines, :forward(delivery))
+    for position, line in mill.lines {
+      if not line.contains(" clean ") { continue }
+      var lines = copy mill.lines
+      _ = lines.remove(position)
+      after = ask(lines, :forward(delivery))
+      for kind in ["lot", "bin"] {
+        expect listed(before, kind).all((name, _) => listed(after, kind).has(name))
+      }
+    }
+  }
+}
+
+test "a damaged journal is answered or refused, and never causes a panic" (
+  seed: u32,
+  position: u16,
+  new_byte: u8?,
+) {
+  var bytes = random_mill(seed, 30).lines.join("\n").into_bytes()
+  index = Int(position) % bytes.size
+  if new_byte is some(byte) { bytes[index] = byte } else { bytes.truncate(index) }
+
+  damaged = journal.parse(bytes) catch bad {
+    expect bad.line > bytes[..index].count(byte => byte == '\n')
+    return
+  }
+
+  for delivery in damaged.deliveries {
+    _ = answer(damaged, :forward(delivery))
+    for lot, _ in damaged.lots {
+      _ = answer(damaged, :back(lot))
+      _ = answer(damaged, :why(delivery, lot))
+    }
+  }
+}
