@@ -1,0 +1,62 @@
+#!/bin/sh
+# Runs the built program, $PROGRAM, on large journals of the shapes that would make a careless
+# tracer take quadratic time or run out of stack. COUNT sets their size.
+set -eu
+count=${COUNT:-200000}
+now=2024-03-01T08:00
+
+# Runs the program, and checks how many lines it prints, and the last of them.
+expect() {
+  expected="$1 lines, ending with $2"
+  shift 2
+  timeout 60 "$PROGRAM" "$@" > out
+  actual="$(($(wc -l < out))) lines, ending with $(tail -n 1 out)"
+  if [ "$actual" != "$expected" ]; then
+    echo "$*: expected $expected, but got $actual"
+    exit 1
+  fi
+}
+
+# Each bin takes a new delivery and rework from the lot before, and packs the next lot. So the
+# first delivery reaches every lot, and the last lot holds every delivery.
+awk -v count="$count" -v now=$now 'BEGIN {
+  for (i = 1; i <= count; i++) {
+    print now, "bin B" i
+    print now, "receive D" i, "B" i, 1
+    if (i > 1) print now, "rework L" (i - 1), "B" i, 1
+    print now, "pack B" i, "L" i, "1000000000"
+  }
+}' > chain
+expect 1 "ok $((4 * count - 1)) events" check chain
+expect $((2 * count + 2)) "total lots $count bins $count left $((count * 999999999 + 1))" \
+  forward D1 chain
+expect $((count + 2)) "total deliveries $count" back "L$count" chain
+expect $((2 * count)) "$((4 * count - 1)) $now pack B$count L$count 1000000000" \
+  why D1 "L$count" chain
+
+# One silo takes every delivery and feeds every bin, and then the bins are cleaned out.
+awk -v count="$count" -v now=$now 'BEGIN {
+  print now, "bin S"
+  for (i = 1; i <= count; i++) print now, "receive D" i, "S 1"
+  for (i = 1; i <= count; i++) {
+    print now, "bin B" i
+    print now, "move S B" i, 1
+    print now, "pack B" i, "L 1"
+  }
+  for (i = 1; i <= count; i++) print now, "clean B" i, "complete"
+}' > fan
+expect 4 "total lots 1 bins 1 left $count" forward D1 fan
+expect $((count + 2)) "total deliveries $count" back L fan
+
+# A line may have any length.
+{
+  printf '%s' $now
+  head -c $((count * 100)) /dev/zero | tr '\0' ' '
+  printf 'bin B\n#'
+  head -c $((count * 100)) /dev/zero
+} > long
+expect 1 "ok 1 events" check < long
+
+# A reader that leaves partway through is a failure to write, and not a quiet success.
+{ "$PROGRAM" forward D1 chain 2> err || echo "exit $?" >> err; } | head -n 1 > /dev/null
+[ "$(cat err)" = "$(printf 'output\nexit 6')" ]
