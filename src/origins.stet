@@ -2,16 +2,34 @@
 //
 // Tracing each delivery forward would take a pass for each. This takes one pass in all, from the
 // last event to the first.
+part origins_proof
+
 import ./events { Event, Place }
+import ./terms { cause_before, cleans_out, puts_into, receives, takes_from }
 
 // Returns each delivery that affects the lot, with the position of the lot's cause (R7).
 pub fn deliveries_in(events: [Event], lot: Str) -> Map<Str, Size> {
   from events
 
+  // These are the same causes that `tracing.affected_by` claims, so `back` agrees with `forward`.
+  claim every delivery: Str {
+    result.get(delivery) == cause_before(events, delivery, :lot(lot), events.size)
+  } by {
+    passes_agree(events, lot, delivery)
+  }
+
   // For wheat that's in a place at this point in the journal, the first pack that would bring it
   // into the lot. A place is left out if there's no such pack.
   var first_packs = Map<Place, Size>(), causes = Map<Str, Size>()
   for position, event in reverse events {
+    invariant every place: Place {
+      first_packs.get(place) == first_pack(events, lot, place, position)
+    }
+
+    invariant every delivery: Str {
+      causes.get(delivery) == first_pack_of(events, lot, delivery, position)
+    }
+
     if event.action is :clean(bin, :complete) {
       first_packs.swap_remove(:bin(bin))
     } else if event.action is :receive(delivery, bin, _) {
