@@ -2,10 +2,11 @@
 import ./events { Action, Event }
 import ./syntax { Entry, Malformed }
 import ./weights { Weights }
+import ./terms { is_in_line_order }
 
 // A journal in which every line is good. Only `parse` makes one.
 pub type Journal {
-  pub readonly events: List<Event> = [],  // These are in line order.
+  pub readonly events: List<Event> = [],
   pub readonly deliveries: Set<Str> = Set(),
   pub readonly lots: Map<Str, Weights> = Map(),
   bins: Set<Str> = Set(),
@@ -26,8 +27,14 @@ table Conflict | word: Str {
 
 // Fails at the first bad line.
 pub fn parse(bytes: [u8]) -> Journal {
+  // P1 speaks of line order, and its proof of positions in this list, so the two have to agree.
+  claim if succeeds { is_in_line_order(result.events) }
+
   var journal = Journal {}, line = 0
   for raw_text in bytes.split('\n') {
+    invariant is_in_line_order(journal.events)
+    invariant every event in journal.events { event.line <= line }
+
     line += 1
     text = raw_text.strip_suffix("\r") else raw_text
     entry = syntax.parse_line(text) catch e { fail BadLine { line, word: e.name } }

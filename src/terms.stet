@@ -26,6 +26,10 @@ pub spec fn cleans_out(action: Action, place: Place) -> Bool {
   action is :clean(bin, :complete) and place == :bin(bin)
 }
 
+pub spec fn is_in_line_order(events: [Event]) -> Bool {
+  every i in 1..events.size { events[i - 1].line < events[i].line }
+}
+
 // Whether the event at `position` puts into the place, and no later event before `end` is a
 // complete cleanout of it.
 pub spec fn stays_in(events: [Event], position: Int, place: Place, end: Int) -> Bool {
