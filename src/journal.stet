@@ -32,7 +32,6 @@ pub fn parse(bytes: [u8]) -> Journal {
 
   var journal = Journal {}, line = 0
   for raw_text in bytes.split('\n') {
-    invariant is_in_line_order(journal.events)
     invariant every event in journal.events { event.line <= line }
 
     line += 1

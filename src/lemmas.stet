@@ -13,15 +13,7 @@ spec fn brings_wheat(events: [Event], delivery: Str, position: Int) -> Bool {
         and cause_before(events, delivery, source, position) is not none))
 }
 
-proof fn cause_brought_wheat(events: [Event], delivery: Str, place: Place, end: Int) {
-  decreases end
-  claim if cause_before(events, delivery, place, end) is some(cause) {
-    brings_wheat(events, delivery, cause) and stays_in(events, cause, place, end)
-  }
-
-  if end > 0 { cause_brought_wheat(events, delivery, place, end - 1) }
-}
-
+// A place that was brought wheat has a cause until its next complete cleanout.
 proof fn wheat_leaves_cause(events: [Event], delivery: Str, position: Int, place: Place, end: Int) {
   require brings_wheat(events, delivery, position), stays_in(events, position, place, end)
   decreases end
@@ -39,7 +31,6 @@ pub proof fn cause_has_chain(events: [Event], delivery: Str, place: Place, end: 
     reaches(events, delivery, chain_from(events, delivery, cause), place, end)
   }
 
-  cause_brought_wheat(events, delivery, place, end)
   if cause_before(events, delivery, place, end) is some(cause)
       and takes_from(events[cause].action) is some(source) {
     cause_has_chain(events, delivery, source, cause)
@@ -54,7 +45,6 @@ proof fn chain_brings_wheat(events: [Event], delivery: Str, chain: [Int], index:
 
   if index > 0 {
     chain_brings_wheat(events, delivery, chain, index - 1)
-    prove follows(events, chain[index - 1], chain[index])
     if takes_from(events[chain[index]].action) is some(source) {
       wheat_leaves_cause(events, delivery, chain[index - 1], source, chain[index])
     }
@@ -68,8 +58,6 @@ pub proof fn has_cause_if_reached(events: [Event], delivery: Str, place: Place) 
 
   if cause_before(events, delivery, place, end) is some(cause) {
     cause_has_chain(events, delivery, place, end)
-    found = Chain { positions: chain_from(events, delivery, cause) }
-    prove reaches(events, delivery, found.positions, place, end)
   }
 
   prove every chain: Chain {
@@ -79,6 +67,8 @@ pub proof fn has_cause_if_reached(events: [Event], delivery: Str, place: Place) 
   } by {
     last = chain.positions.size - 1
     chain_brings_wheat(events, delivery, chain.positions, last)
+
+    // No cleanout follows the chain's last event, so what it brought is still there.
     wheat_leaves_cause(events, delivery, chain.positions[last], place, end)
   }
 }
@@ -89,8 +79,4 @@ pub proof fn lot_has_cause_if_chained(events: [Event], delivery: Str, lot: Str) 
     == any chain: Chain { is_chain_to_lot(events, delivery, chain.positions, lot) }
 
   has_cause_if_reached(events, delivery, :lot(lot))
-  prove every chain: Chain {
-    is_chain_to_lot(events, delivery, chain.positions, lot)
-      == reaches(events, delivery, chain.positions, :lot(lot), events.size)
-  }
 }
