@@ -2,7 +2,7 @@
 import ./events { Action, Event }
 import ./syntax { Entry, Malformed }
 import ./weights { Weights }
-import ./terms { is_in_line_order }
+import ./terms { is_in_line_order, is_packed, left_kg, packed_kg, reworked_kg }
 
 // A journal in which every line is good. Only `parse` makes one.
 pub type Journal {
@@ -12,6 +12,22 @@ pub type Journal {
   bins: Set<Str> = Set(),
   latest_time: Moment? = none,
 }
+  // R8: `lots` has exactly the lots that were packed, each with the sums of its own weights.
+  claim every lot: Str { @lots.has(lot) == is_packed(@events, lot) }
+  claim every lot: Str {
+    (@lots.get(lot)?.packed else 0) == packed_kg(@events, lot)
+      and (@lots.get(lot)?.reworked else 0) == reworked_kg(@events, lot)
+  }
+
+  // R8: each rework takes at most what was left of its lot just before it.
+  claim every position, event in @events {
+    if event.action is :rework(lot, _, kg) { kg <= left_kg(@events[..position], lot) }
+  }
+
+  // So no lot is ever overdrawn, even for a while before a later pack makes it up.
+  claim every lot: Str {
+    every end in 0..=@events.size { left_kg(@events[..end], lot) >= 0 }
+  }
 
 // `word` is R10's word for what's wrong with the line.
 pub data BadLine { line: Int, word: Text }

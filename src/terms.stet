@@ -104,3 +104,25 @@ pub spec fn chain_from(events: [Event], delivery: Str, position: Int) -> [Int] {
   cause = source_cause_at(events, delivery, position) else return [position]
   chain_from(events, delivery, cause) + [position]
 }
+
+pub spec fn packs(action: Action, lot: Str) -> Bool {
+  action is :pack(_, packed, _) and packed == lot
+}
+
+// R8: the sum of the lot's pack weights.
+pub spec fn packed_kg(events: [Event], lot: Str) -> Int {
+  events.sum(event => if event.action is :pack(_, name, kg) and name == lot { kg } else { 0 })
+}
+
+// R8: the sum of the lot's rework weights.
+pub spec fn reworked_kg(events: [Event], lot: Str) -> Int {
+  events.sum(event => if event.action is :rework(name, _, kg) and name == lot { kg } else { 0 })
+}
+
+pub spec fn left_kg(events: [Event], lot: Str) -> Int {
+  packed_kg(events, lot) - reworked_kg(events, lot)
+}
+
+pub spec fn is_packed(events: [Event], lot: Str) -> Bool {
+  events.any(event => packs(event.action, lot))
+}
