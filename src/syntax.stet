@@ -1,6 +1,9 @@
 // Reads one line of a journal, and makes the checks of R10 that need no other line.
+part syntax_proof
+
 import time
 import ./events { Action, Cleanout, Kg }
+import ./grammar { fields_of, is_kg, is_name, is_skipped, is_time, malformed_word, says }
 
 const max_name_size = 64
 const blanks = ascii_set(" \t")
@@ -16,6 +19,12 @@ pub data Entry { time: Moment, action: Action }
 
 // Returns none for a blank line or a comment. `line` comes without its line ending.
 pub fn parse_line(line: [u8]) -> Entry? {
+  spec word = if is_skipped(line) { none } else { malformed_word(fields_of(line)) }
+  claim fails == (word is not none)
+  claim if fails Malformed(problem) { word == problem.name }
+  claim if succeeds { (result is none) == is_skipped(line) }
+  claim if succeeds and result is some(entry) { says(fields_of(line), entry.action) }
+
   fields = leading_fields(line)
   first = try fields.first()
   if first.starts_with("#") { return none }
@@ -27,6 +36,9 @@ pub fn parse_line(line: [u8]) -> Entry? {
 
 // Returns none unless the bytes are a well-formed name of a bin, a delivery or a lot.
 pub fn parse_name(field: [u8]) -> Str? {
+  claim (result is not none) == is_name(field)
+  claim if result is some(name) { name == field }
+
   first = try field.first()
   if not (first.is_letter() or first.is_digit()) { return none }
   if field.size > max_name_size or field.skip(0, name_bytes) < field.size { return none }
@@ -39,11 +51,19 @@ pub fn tidy_text(line: [u8]) -> Text {
 }
 
 fn leading_fields(line: [u8]) -> List<[u8]> {
+  claim result == fields_of(line)[..min(fields_of(line).size, max_fields_needed)]
+
   var fields = List<[u8]>(), start = line.skip(0, blanks)
+  proof blanks_hold_no_field(line, 0, start)
   while start < line.size and fields.size < max_fields_needed {
+    invariant fields_of(line) == fields + fields_of(line[start..])
+    invariant start == line.size or not blanks.has(line[start])
+
     end = start + (line[start..].find_in(blanks) else line.size - start)
     fields.push(line[start..end])
+    proof field_ends_at_blank(line, start, end)
     start = line.skip(end, blanks)
+    proof blanks_hold_no_field(line, end, start)
   }
 
   fields
@@ -91,6 +111,8 @@ fn check_count(fields: [[u8]], count: Int) {
 fn read_name(field: [u8]) -> Str { parse_name(field) else fail Malformed.name }
 
 fn read_kg(field: [u8]) -> Kg {
+  claim succeeds == is_kg(field)
+
   if field.starts_with("0") { fail Malformed.kg }
   number = field.parse_digits(10) else fail Malformed.kg
   Kg.of(number) else fail Malformed.kg
@@ -106,6 +128,8 @@ fn read_mode(field: [u8]) -> Cleanout {
 
 // Accepts only YYYY-MM-DDTHH:MM, which is stricter than std's `time.parse`.
 fn parse_time(field: [u8]) -> Moment? {
+  claim (result is not none) == is_time(field)
+
   [_, _, _, _, '-', _, _, '-', _, _, 'T', _, _, ':', _, _] = field else return none
   year = try field[0..4].parse_digits(10)
   month = try field[5..7].parse_digits(10)

@@ -1,0 +1,105 @@
+// What a journal's line means, in SPEC.md's words, for claims to use. It calls nothing of the
+// program's, so that a slip in the code can't change what's claimed of it.
+import ./events { Action }
+
+spec fn is_blank(byte: u8) -> Bool { byte == ' ' or byte == '\t' }
+spec fn is_digit(byte: u8) -> Bool { '0' <= byte <= '9' }
+spec fn is_letter(byte: u8) -> Bool { 'a' <= byte <= 'z' or 'A' <= byte <= 'Z' }
+
+// The runs of bytes between spaces and tabs.
+pub spec fn fields_of(text: [u8]) -> List<List<u8>> {
+  decreases text.size
+
+  if text.size == 0 { return [] }
+  if is_blank(text[0]) { return fields_of(text[1..]) }
+  end = text.find_where(is_blank) else text.size
+  [text[..end]] + fields_of(text[end..])
+}
+
+// Whether the line is blank or a comment.
+pub spec fn is_skipped(text: [u8]) -> Bool {
+  fields = fields_of(text)
+  fields.size == 0 or fields[0].first() == '#'
+}
+
+pub spec fn is_name(field: [u8]) -> Bool {
+  1 <= field.size <= 64
+    and (is_letter(field[0]) or is_digit(field[0]))
+    and every byte in field { is_letter(byte) or is_digit(byte) or byte is '.' | '_' | '-' }
+}
+
+spec fn is_number(field: [u8], low: Int, high: Int) -> Bool {
+  field.size > 0
+    and (every byte in field { is_digit(byte) })
+    and low <= value_of_digits(field, 10) <= high
+}
+
+pub spec fn is_kg(field: [u8]) -> Bool { is_number(field, 1, 1_000_000_000) and field[0] != '0' }
+
+spec fn days_in(year: Int, month: Int) -> Int {
+  is_leap = year % 4 == 0 and (year % 100 != 0 or year % 400 == 0)
+  match month {
+    2 => if is_leap { 29 } else { 28 }
+    4 | 6 | 9 | 11 => 30
+    else => 31
+  }
+}
+
+pub spec fn is_time(field: [u8]) -> Bool {
+  field is [_, _, _, _, '-', _, _, '-', _, _, 'T', _, _, ':', _, _]
+    and is_number(field[0..4], 1, 9999)
+    and is_number(field[5..7], 1, 12)
+    and is_number(
+      field[8..10],
+      1,
+      days_in(value_of_digits(field[0..4], 10), value_of_digits(field[5..7], 10)),
+    )
+    and is_number(field[11..13], 0, 23)
+    and is_number(field[14..16], 0, 59)
+}
+
+// How many fields follow the verb, or none if it's unknown.
+spec fn field_count(verb: [u8]) -> Int? {
+  match verb {
+    "bin" => 1
+    "clean" => 2
+    "receive" | "move" | "pack" | "rework" => 3
+    else => none
+  }
+}
+
+// R10, 1 to 6: the first word that applies to the fields of a line that isn't skipped.
+pub spec fn malformed_word(fields: [List<u8>]) -> Str? {
+  if fields.size == 0 or not is_time(fields[0]) { return "time" }
+  if fields.size == 1 { return "missing" }
+  count = field_count(fields[1]) else return "verb"
+  if fields.size < 2 + count { return "missing" }
+  if fields.size > 2 + count { return "extra" }
+  if not is_name(fields[2]) or (count == 3 and not is_name(fields[3])) { return "name" }
+  if count == 3 and not is_kg(fields[4]) { return "kg" }
+  if count == 2 and fields[3] != "complete" and fields[3] != "partial" { return "mode" }
+  none
+}
+
+spec fn says_transfer(fields: [List<u8>], verb: Str, source: Str, target: Str, kg: Int) -> Bool {
+  fields.size == 5
+    and fields[1] == verb
+    and fields[2] == source
+    and fields[3] == target
+    and value_of_digits(fields[4], 10) == kg
+}
+
+// Whether these fields, which begin with TIME, record this action.
+pub spec fn says(fields: [List<u8>], action: Action) -> Bool {
+  match action {
+    :declare(bin) => fields.size == 3 and fields[1] == "bin" and fields[2] == bin
+    :receive(delivery, bin, kg) => says_transfer(fields, "receive", delivery, bin, kg)
+    :move(from, to, kg) => says_transfer(fields, "move", from, to, kg)
+    :pack(bin, lot, kg) => says_transfer(fields, "pack", bin, lot, kg)
+    :rework(lot, bin, kg) => says_transfer(fields, "rework", lot, bin, kg)
+    :clean(bin, mode) => fields.size == 4
+      and fields[1] == "clean"
+      and fields[2] == bin
+      and fields[3] == if mode == :complete { "complete" } else { "partial" }
+  }
+}
