@@ -1,10 +1,16 @@
 // What a journal's line means, in SPEC.md's words, for claims to use. It calls nothing of the
 // program's, so that a slip in the code can't change what's claimed of it.
-import ./events { Action }
+import ./events { Action, Event }
 
 spec fn is_blank(byte: u8) -> Bool { byte == ' ' or byte == '\t' }
 spec fn is_digit(byte: u8) -> Bool { '0' <= byte <= '9' }
 spec fn is_letter(byte: u8) -> Bool { 'a' <= byte <= 'z' or 'A' <= byte <= 'Z' }
+
+// The journal's lines, without their endings. After a final LF comes an empty one, which is
+// skipped.
+pub spec fn lines_of(bytes: [u8]) -> List<List<u8>> {
+  bytes.parts('\n').map(line => if line.last() == '\r' { line[..line.size - 1] } else { line })
+}
 
 // The runs of bytes between spaces and tabs.
 pub spec fn fields_of(text: [u8]) -> List<List<u8>> {
@@ -102,4 +108,20 @@ pub spec fn says(fields: [List<u8>], action: Action) -> Bool {
       and fields[2] == bin
       and fields[3] == if mode == :complete { "complete" } else { "partial" }
   }
+}
+
+// Whether the event's text is well formed, and records the event's action.
+pub spec fn is_as_written(event: Event) -> Bool {
+  malformed_word(fields_of(event.text)) is none and says(fields_of(event.text), event.action)
+}
+
+// Whether there's exactly one event for each of the first `count` lines that isn't skipped, in
+// order, with that line's number and text.
+pub spec fn are_events_of(events: [Event], lines: [List<u8>], count: Int) -> Bool {
+  0 <= count <= lines.size
+    and events.map(event => event.line - 1) == range_list(0, count)
+      .filter(index => lines.get(index) is some(text) and not is_skipped(text))
+    and every event in events {
+      lines.get(event.line - 1) == event.text and is_as_written(event)
+    }
 }

@@ -1,5 +1,6 @@
 // Reads a whole journal, and makes the checks of R10 that depend on earlier lines.
 import ./events { Action, Event }
+import ./grammar { are_events_of, lines_of }
 import ./syntax { Entry, Malformed }
 import ./weights { Weights }
 import ./terms { is_in_line_order, is_packed, left_kg, packed_kg, reworked_kg }
@@ -43,12 +44,19 @@ table Conflict | word: Str {
 
 // Fails at the first bad line.
 pub fn parse(bytes: [u8]) -> Journal {
+  spec lines = lines_of(bytes)
+
+  // No event is dropped, repeated, made up or altered.
+  claim if succeeds { are_events_of(result.events, lines, lines.size) }
+
   // P1 speaks of line order, and its proof of positions in this list, so the two have to agree.
   claim if succeeds { is_in_line_order(result.events) }
 
   var journal = Journal {}, line = 0
   for raw_text in bytes.split('\n') {
     invariant every event in journal.events { event.line <= line }
+    invariant 0 <= line <= lines.size and _rest.remaining() == bytes.parts('\n')[line..]
+    invariant are_events_of(journal.events, lines, line)
 
     line += 1
     text = raw_text.strip_suffix("\r") else raw_text
