@@ -51,18 +51,36 @@ spec fn days_in(year: Int, month: Int) -> Int {
   }
 }
 
+// The number that's written at these positions of a TIME.
+spec fn number_at(time: [u8], start: Int, end: Int) -> Int {
+  if 0 <= start <= end <= time.size { value_of_digits(time[start..end], 10) } else { 0 }
+}
+
+pub spec fn year_of(time: [u8]) -> Int { number_at(time, 0, 4) }
+pub spec fn month_of(time: [u8]) -> Int { number_at(time, 5, 7) }
+pub spec fn day_of(time: [u8]) -> Int { number_at(time, 8, 10) }
+pub spec fn hour_of(time: [u8]) -> Int { number_at(time, 11, 13) }
+pub spec fn minute_of(time: [u8]) -> Int { number_at(time, 14, 16) }
+
 pub spec fn is_time(field: [u8]) -> Bool {
   field is [_, _, _, _, '-', _, _, '-', _, _, 'T', _, _, ':', _, _]
     and is_number(field[0..4], 1, 9999)
     and is_number(field[5..7], 1, 12)
-    and is_number(
-      field[8..10],
-      1,
-      days_in(value_of_digits(field[0..4], 10), value_of_digits(field[5..7], 10)),
-    )
+    and is_number(field[8..10], 1, days_in(year_of(field), month_of(field)))
     and is_number(field[11..13], 0, 23)
     and is_number(field[14..16], 0, 59)
 }
+
+// R1: whether the first TIME is before the second.
+pub spec fn precedes(a: [u8], b: [u8]) -> Bool {
+  if year_of(a) != year_of(b) { return year_of(a) < year_of(b) }
+  if month_of(a) != month_of(b) { return month_of(a) < month_of(b) }
+  if day_of(a) != day_of(b) { return day_of(a) < day_of(b) }
+  if hour_of(a) != hour_of(b) { return hour_of(a) < hour_of(b) }
+  minute_of(a) < minute_of(b)
+}
+
+pub spec fn time_field(text: [u8]) -> [u8] { fields_of(text).first() else [] }
 
 // How many fields follow the verb, or none if it's unknown.
 spec fn field_count(verb: [u8]) -> Int? {

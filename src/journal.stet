@@ -1,9 +1,12 @@
 // Reads a whole journal, and makes the checks of R10 that depend on earlier lines.
 import ./events { Action, Event }
-import ./grammar { are_events_of, lines_of }
+import ./grammar { are_events_of, lines_of, time_field }
 import ./syntax { Entry, Malformed }
 import ./weights { Weights }
-import ./terms { is_in_line_order, is_packed, left_kg, packed_kg, reworked_kg }
+import ./terms {
+  is_declared, is_in_line_order, is_packed, is_received, left_kg, packed_kg, reworked_kg,
+}
+import ./validity { conflict_word, is_bad_line }
 
 // A journal in which every line is good. Only `parse` makes one.
 pub type Journal {
@@ -13,6 +16,18 @@ pub type Journal {
   bins: Set<Str> = Set(),
   latest_time: Moment? = none,
 }
+  // R10: no event conflicts with those before it.
+  claim every position, event in @events {
+    conflict_word(@events[..position], event.text, event.action) is none
+  }
+
+  claim every delivery: Str { @deliveries.has(delivery) == is_received(@events, delivery) }
+  claim every bin: Str { @bins.has(bin) == is_declared(@events, bin) }
+  claim (@latest_time is none) == @events.is_empty()
+  claim if @latest_time is some(latest) and @events.last() is some(event) {
+    syntax.micros_at(time_field(event.text)) == latest.micros()
+  }
+
   // R8: `lots` has exactly the lots that were packed, each with the sums of its own weights.
   claim every lot: Str { @lots.has(lot) == is_packed(@events, lot) }
   claim every lot: Str {
@@ -49,6 +64,15 @@ pub fn parse(bytes: [u8]) -> Journal {
   // No event is dropped, repeated, made up or altered.
   claim if succeeds { are_events_of(result.events, lines, lines.size) }
 
+  // R10: a journal is refused only for a bad line. Those before it make a good journal, so it's
+  // the first.
+  claim if fails BadLine(bad) {
+    lines.get(bad.line - 1) is some(text) and any before: Journal {
+      are_events_of(before.events, lines, bad.line - 1)
+        and is_bad_line(before.events, text, bad.word)
+    }
+  }
+
   // P1 speaks of line order, and its proof of positions in this list, so the two have to agree.
   claim if succeeds { is_in_line_order(result.events) }
 
@@ -71,9 +95,22 @@ pub fn parse(bytes: [u8]) -> Journal {
 
 fn Journal.add(edit self, line: Int, text: [u8], entry: Entry) {
   from text, entry
+  proved require syntax.micros_at(time_field(text)) == entry.time.micros()
+
+  spec word = conflict_word(old @events, text, entry.action)
+  claim fails == (word is not none)
+  claim if fails Conflict(conflict) { word == conflict.word and @events == old @events }
+  claim if succeeds {
+    @events == old @events + [Event { line, text, action: entry.action }]
+  }
+
+  prove if @events.last() is some(previous) and @latest_time is some(latest) {
+    (entry.time < latest) == grammar.precedes(time_field(text), time_field(previous.text))
+  } by {
+    syntax.instants_keep_order(time_field(text), time_field(@events[@events.size - 1].text))
+  }
 
   if @latest_time is some(latest) and entry.time < latest { fail Conflict.order }
-  @latest_time = entry.time
 
   match entry.action {
     :declare(bin) => if not @bins.add(bin) { fail Conflict.bin_exists }
@@ -98,6 +135,7 @@ fn Journal.add(edit self, line: Int, text: [u8], entry: Entry) {
     :clean(bin, _) => @check_declared(bin)
   }
 
+  @latest_time = entry.time
   @events.push(Event { line, text, action: entry.action })
 }
 

@@ -3,7 +3,10 @@ part syntax_proof
 
 import time
 import ./events { Action, Cleanout, Kg }
-import ./grammar { fields_of, is_kg, is_name, is_skipped, is_time, malformed_word, says }
+import ./grammar {
+  day_of, fields_of, hour_of, is_kg, is_name, is_skipped, is_time, malformed_word, minute_of,
+  month_of, precedes, says, time_field, year_of,
+}
 
 const max_name_size = 64
 const blanks = ascii_set(" \t")
@@ -23,7 +26,9 @@ pub fn parse_line(line: [u8]) -> Entry? {
   claim fails == (word is not none)
   claim if fails Malformed(problem) { word == problem.name }
   claim if succeeds { (result is none) == is_skipped(line) }
-  claim if succeeds and result is some(entry) { says(fields_of(line), entry.action) }
+  claim if succeeds and result is some(entry) {
+    says(fields_of(line), entry.action) and micros_at(time_field(line)) == entry.time.micros()
+  }
 
   fields = leading_fields(line)
   first = try fields.first()
@@ -129,6 +134,7 @@ fn read_mode(field: [u8]) -> Cleanout {
 // Accepts only YYYY-MM-DDTHH:MM, which is stricter than std's `time.parse`.
 fn parse_time(field: [u8]) -> Moment? {
   claim (result is not none) == is_time(field)
+  claim if result is some(moment) { micros_at(field) == moment.micros() }
 
   [_, _, _, _, '-', _, _, '-', _, _, 'T', _, _, ':', _, _] = field else return none
   year = try field[0..4].parse_digits(10)

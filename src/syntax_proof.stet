@@ -14,3 +14,25 @@ proof fn field_ends_at_blank(line: [u8], start: Int, end: Int) {
   require end == line.size or blanks.has(line[end])
   claim fields_of(line[start..]) == [line[start..end]] + fields_of(line[end..])
 }
+
+// The TIME in microseconds since 1970, if it's well formed.
+pub spec fn micros_at(field: [u8]) -> Int? {
+  if not is_time(field) { return none }
+  date = try time.Date.of(year_of(field), month_of(field), day_of(field))
+  (time.epoch_day(date) * 1440 + hour_of(field) * 60 + minute_of(field)) * 60_000_000
+}
+
+// Comparing two instants is the same as comparing their TIMEs, part by part.
+pub proof fn instants_keep_order(a: [u8], b: [u8]) {
+  claim if micros_at(a) is some(first) and micros_at(b) is some(second) {
+    (first < second) == precedes(a, b)
+  }
+
+  if is_time(a)
+      and time.Date.of(year_of(a), month_of(a), day_of(a)) is some(first)
+      and is_time(b)
+      and time.Date.of(year_of(b), month_of(b), day_of(b)) is some(second) {
+    time.epoch_day_is_monotonic(first, second)
+    time.epoch_day_is_monotonic(second, first)
+  }
+}

@@ -126,3 +126,11 @@ pub spec fn left_kg(events: [Event], lot: Str) -> Int {
 pub spec fn is_packed(events: [Event], lot: Str) -> Bool {
   events.any(event => packs(event.action, lot))
 }
+
+pub spec fn is_declared(events: [Event], bin: Str) -> Bool {
+  events.any(event => event.action is :declare(declared) and declared == bin)
+}
+
+pub spec fn is_received(events: [Event], delivery: Str) -> Bool {
+  events.any(event => receives(event.action, delivery))
+}

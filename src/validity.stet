@@ -1,0 +1,36 @@
+// R10's checks that depend on earlier lines, for claims to use. It calls nothing of the program's.
+import ./events { Action, Event }
+import ./grammar { fields_of, is_skipped, malformed_word, precedes, says, time_field }
+import ./terms { is_declared, is_packed, left_kg }
+
+spec fn uses_undeclared_bin(earlier: [Event], action: Action) -> Bool {
+  match action {
+    :declare(_) => false
+    :move(from, to, _) => not is_declared(earlier, from) or not is_declared(earlier, to)
+    :receive(_, bin, _) | :pack(bin, _, _) | :rework(_, bin, _) | :clean(bin, _) =>
+      not is_declared(earlier, bin)
+  }
+}
+
+// R10, 7 to 11: the first word that applies to a well-formed line, after these events.
+pub spec fn conflict_word(earlier: [Event], text: [u8], action: Action) -> Str? {
+  if earlier.last() is some(previous) and precedes(time_field(text), time_field(previous.text)) {
+    return "order"
+  }
+
+  if action is :move(from, to, _) and from == to { return "same-bin" }
+  if action is :declare(bin) and is_declared(earlier, bin) { return "bin-exists" }
+  if uses_undeclared_bin(earlier, action) { return "no-bin" }
+  if action is :rework(lot, _, _) and not is_packed(earlier, lot) { return "no-lot" }
+  if action is :rework(lot, _, kg) and kg > left_kg(earlier, lot) { return "too-much" }
+  none
+}
+
+// Whether the line is bad after these events, and this is R10's word for it.
+pub spec fn is_bad_line(earlier: [Event], text: [u8], word: Str) -> Bool {
+  if is_skipped(text) { return false }
+  if malformed_word(fields_of(text)) is some(malformed) { return word == malformed }
+  any action: Action {
+    says(fields_of(text), action) and conflict_word(earlier, text, action) == word
+  }
+}
