@@ -1,9 +1,16 @@
 // Writes each command's output.
+part reports_proof
+
+import ./events { Event, Place }
 import ./journal { Journal }
 import ./origins
 import ./syntax
+import ./terms { is_received }
 import ./tracing
 import ./weights { Total }
+import ./wording {
+  bin_lines, cause_line, is_ascending, is_forward_report, left_in, lists, lot_lines,
+}
 
 pub type Query = check | forward(delivery: Str) | back(lot: Str) | why(delivery: Str, lot: Str)
 
@@ -22,31 +29,69 @@ pub fn answer(journal: Journal, query: Query) -> Text {
   }
 }
 
+// A name, and its cause line.
+type Row = (Str, Int)
+
 fn forward(journal: Journal, delivery: Str) -> Text {
+  claim succeeds == is_received(journal.events, delivery)
+  claim if succeeds { is_forward_report(result, journal.events, delivery) }
+
   if not journal.deliveries.has(delivery) { fail Unknown.delivery }
 
-  var lots = List<(Str, Int)>(), bins = List<(Str, Int)>()
-  for place, cause in tracing.affected_by(journal.events, delivery) {
-    line = journal.events[cause].line
+  (lots, bins) = affected_rows(journal.events, delivery)
+  var report = "delivery {delivery}\n", total_left: Total = 0
+  for done, (lot, line) in lots {
+    invariant report == "delivery {delivery}\n".bytes + lot_lines(journal.events, lots[..done])
+    invariant total_left == left_in(journal.events, lots[..done])
+
+    kg = journal.lots[lot]
+    report.add("lot {lot} line {line} packed {kg.packed} reworked {kg.reworked} left {kg.left()}\n")
+    total_left += kg.left()
+  }
+
+  spec before_bins = report
+  for done, (bin, line) in bins {
+    invariant report == before_bins.bytes + bin_lines(bins[..done])
+
+    report.add("bin {bin} line {line}\n")
+  }
+
+  report.add("total lots {lots.size} bins {bins.size} left {total_left}\n")
+  report
+}
+
+// Returns the lots that the delivery affects, and then the bins.
+fn affected_rows(events: [Event], delivery: Str) -> (List<Row>, List<Row>) {
+  from events
+
+  claim lists(result.0, lot => cause_line(events, delivery, :lot(lot)))
+  claim lists(result.1, bin => cause_line(events, delivery, :bin(bin)))
+
+  var lots = List<Row>(), bins = List<Row>()
+  affected = tracing.affected_by(events, delivery)
+  for place, cause in affected {
+    invariant lists_so_far(lots, events, delivery, lot => :lot(lot), _rest)
+    invariant lists_so_far(bins, events, delivery, bin => :bin(bin), _rest)
+
+    line = events[cause].line
     match place {
       :lot(lot) => lots.push((lot, line))
       :bin(bin) => bins.push((bin, line))
     }
   }
 
-  lots.sort()
-  bins.sort()
+  sort_rows(edit lots)
+  sort_rows(edit bins)
+  (lots, bins)
+}
 
-  var report = "delivery {delivery}\n", total_left: Total = 0
-  for (lot, line) in lots {
-    kg = journal.lots[lot]
-    report.add("lot {lot} line {line} packed {kg.packed} reworked {kg.reworked} left {kg.left()}\n")
-    total_left += kg.left()
-  }
+fn sort_rows(edit rows: List<Row>) {
+  proved require has_distinct_names(rows)
+  claim is_ascending(rows)
+  claim every row in rows { (old rows).has(row) }
+  claim every row in old rows { rows.has(row) }
 
-  for (bin, line) in bins { report.add("bin {bin} line {line}\n") }
-  report.add("total lots {lots.size} bins {bins.size} left {total_left}\n")
-  report
+  rows.sort()
 }
 
 fn back(journal: Journal, lot: Str) -> Text {
