@@ -1,6 +1,6 @@
 // Reads a whole journal, and makes the checks of R10 that depend on earlier lines.
 import ./events { Action, Event }
-import ./grammar { are_events_of, lines_of, time_field }
+import ./grammar { are_events_of, is_as_written, lines_of, time_field }
 import ./syntax { Entry, Malformed }
 import ./weights { Weights }
 import ./terms {
@@ -16,7 +16,8 @@ pub type Journal {
   bins: Set<Str> = Set(),
   latest_time: Moment? = none,
 }
-  // R10: no event conflicts with those before it.
+  // R10: every event is well formed, and none conflicts with those before it.
+  claim every event in @events { is_as_written(event) }
   claim every position, event in @events {
     conflict_word(@events[..position], event.text, event.action) is none
   }
@@ -95,6 +96,7 @@ pub fn parse(bytes: [u8]) -> Journal {
 
 fn Journal.add(edit self, line: Int, text: [u8], entry: Entry) {
   from text, entry
+  proved require is_as_written(Event { line, text, action: entry.action })
   proved require syntax.micros_at(time_field(text)) == entry.time.micros()
 
   spec word = conflict_word(old @events, text, entry.action)

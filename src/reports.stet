@@ -5,11 +5,11 @@ import ./events { Event, Place }
 import ./journal { Journal }
 import ./origins
 import ./syntax
-import ./terms { is_received }
 import ./tracing
 import ./weights { Total }
 import ./wording {
-  bin_lines, cause_line, is_ascending, is_forward_report, left_in, lists, lot_lines,
+  bin_lines, cause_line, chain_lines, delivery_lines, is_ascending, is_back_report,
+  is_forward_report, is_report, left_in, lists, lot_lines, unknown_word, why_report,
 }
 
 pub type Query = check | forward(delivery: Str) | back(lot: Str) | why(delivery: Str, lot: Str)
@@ -21,6 +21,11 @@ pub table Unknown | word: Str {
 }
 
 pub fn answer(journal: Journal, query: Query) -> Text {
+  spec word = unknown_word(journal.events, query)
+  claim fails == (word is not none)
+  claim if fails Unknown(unknown) { word == unknown.word }
+  claim if succeeds { is_report(result, journal.events, query) }
+
   match query {
     :check => "ok {journal.events.size} events\n"
     :forward(delivery) => forward(journal, delivery)
@@ -33,7 +38,6 @@ pub fn answer(journal: Journal, query: Query) -> Text {
 type Row = (Str, Int)
 
 fn forward(journal: Journal, delivery: Str) -> Text {
-  claim succeeds == is_received(journal.events, delivery)
   claim if succeeds { is_forward_report(result, journal.events, delivery) }
 
   if not journal.deliveries.has(delivery) { fail Unknown.delivery }
@@ -95,27 +99,45 @@ fn sort_rows(edit rows: List<Row>) {
 }
 
 fn back(journal: Journal, lot: Str) -> Text {
+  claim if succeeds { is_back_report(result, journal.events, lot) }
+
   if not journal.lots.has(lot) { fail Unknown.lot }
 
-  var causes = origins.deliveries_in(journal.events, lot).into_list()
-  causes.sort()
-
+  deliveries = origin_rows(journal.events, lot)
   var report = "lot {lot}\n"
-  for (delivery, cause) in causes {
-    report.add("delivery {delivery} line {journal.events[cause].line}\n")
+  for done, (delivery, line) in deliveries {
+    invariant report == "lot {lot}\n".bytes + delivery_lines(deliveries[..done])
+
+    report.add("delivery {delivery} line {line}\n")
   }
 
-  report.add("total deliveries {causes.size}\n")
+  report.add("total deliveries {deliveries.size}\n")
   report
 }
 
+// Returns the deliveries that affect the lot.
+fn origin_rows(events: [Event], lot: Str) -> List<Row> {
+  from events
+
+  claim lists(result, delivery => cause_line(events, delivery, :lot(lot)))
+
+  var rows =
+    origins.deliveries_in(events, lot).map((delivery, cause) => (delivery, events[cause].line))
+  sort_rows(edit rows)
+  rows
+}
+
 fn why(journal: Journal, delivery: Str, lot: Str) -> Text {
+  claim if succeeds { result == why_report(journal.events, delivery, lot) }
+
   if not journal.deliveries.has(delivery) { fail Unknown.delivery }
   if not journal.lots.has(lot) { fail Unknown.lot }
 
   chain = tracing.chain_to(journal.events, delivery, lot) else return "not affected\n"
   var report = ""
-  for position in chain {
+  for done, position in chain {
+    invariant report == chain_lines(journal.events, chain[..done])
+
     event = journal.events[position]
     report.add("{event.line} {syntax.tidy_text(event.text)}\n")
   }

@@ -52,6 +52,9 @@ pub fn parse_name(field: [u8]) -> Str? {
 
 // Joins the fields of a line that `parse_line` read as an event, with single spaces.
 pub fn tidy_text(line: [u8]) -> Text {
+  proved require malformed_word(fields_of(line)) is none
+  claim result == fields_of(line).join(" ")
+
   leading_fields(line).join(" ").into_text() else panic("an event's fields are ASCII")
 }
 

@@ -1,7 +1,9 @@
 // What each command prints, in SPEC.md's words, for claims to use. It calls nothing of the
 // program's, so that a slip in the code can't change what's claimed of it.
 import ./events { Event, Place }
-import ./terms { cause_before, left_kg, packed_kg, reworked_kg }
+import ./grammar { fields_of }
+import ./reports { Query }
+import ./terms { cause_before, chain_from, is_packed, is_received, left_kg, packed_kg, reworked_kg }
 
 // R7: the place's cause line at the journal's end, or none if the delivery doesn't affect it.
 pub spec fn cause_line(events: [Event], delivery: Str, place: Place) -> Int? {
@@ -47,5 +49,51 @@ pub spec fn is_forward_report(report: [u8], events: [Event], delivery: Str) -> B
           + lot_lines(events, lots)
           + bin_lines(bins)
           + "total lots {lots.size} bins {bins.size} left {left_in(events, lots)}\n".bytes
+  }
+}
+
+pub spec fn delivery_lines(deliveries: [(Str, Int)]) -> [u8] {
+  deliveries.flat_map(((delivery, line)) => "delivery {delivery} line {line}\n".bytes)
+}
+
+pub spec fn is_back_report(report: [u8], events: [Event], lot: Str) -> Bool {
+  any deliveries: List<(Str, Int)> {
+    lists(deliveries, delivery => cause_line(events, delivery, :lot(lot)))
+      and report
+        == "lot {lot}\n".bytes
+          + delivery_lines(deliveries)
+          + "total deliveries {deliveries.size}\n".bytes
+  }
+}
+
+spec fn event_line(events: [Event], position: Int) -> [u8] {
+  event = events.get(position) else return []
+  "{event.line} ".bytes + fields_of(event.text).join(" ") + ['\n']
+}
+
+pub spec fn chain_lines(events: [Event], chain: [Int]) -> [u8] {
+  chain.flat_map(position => event_line(events, position))
+}
+
+pub spec fn why_report(events: [Event], delivery: Str, lot: Str) -> [u8] {
+  cause = cause_before(events, delivery, :lot(lot), events.size) else return "not affected\n"
+  chain_lines(events, chain_from(events, delivery, cause))
+}
+
+// Exit 5's word, if the query names something that the events don't have.
+pub spec fn unknown_word(events: [Event], query: Query) -> Str? {
+  match query {
+    :forward(delivery) | :why(delivery, _) if not is_received(events, delivery) => "no-delivery"
+    :back(lot) | :why(_, lot) if not is_packed(events, lot) => "no-lot"
+    else => none
+  }
+}
+
+pub spec fn is_report(report: [u8], events: [Event], query: Query) -> Bool {
+  match query {
+    :check => report == "ok {events.size} events\n"
+    :forward(delivery) => is_forward_report(report, events, delivery)
+    :back(lot) => is_back_report(report, events, lot)
+    :why(delivery, lot) => report == why_report(events, delivery, lot)
   }
 }
