@@ -6,6 +6,17 @@ import system { Setting }
 import ./journal { BadLine }
 import ./reports { Query, Unknown }
 import ./syntax
+import ./wording { is_report }
+
+// P6: no file is changed, and nothing is printed unless every line that was read is good.
+claim never uses files except [files.read]
+claim never uses Stdout except [io.write_stdout]
+
+claim before io.write_stdout(_) {
+  any read_journal returned bytes {
+    any journal.parse(parsed) returned _ { parsed == bytes }
+  }
+}
 
 // Each case's name is the line that goes to standard error.
 table Failure | exit_code: u8 {
@@ -38,6 +49,17 @@ fn read_journal(file: Setting?) -> List<u8> {
 }
 
 fn run() {
+  // What's printed is the query's whole report on the bytes that were read, and nothing else.
+  claim if succeeds {
+    any parse_query returned (query, _) {
+      any read_journal returned bytes {
+        any journal.parse(parsed) returned good {
+          parsed == bytes and io.printed() is some(out) and is_report(out, good.events, query)
+        }
+      }
+    }
+  }
+
   args = Env.args()
   (query, rest) = parse_query(args)
   bytes = read_journal(rest.first()) catch _ { fail Failure.unreadable }
@@ -51,6 +73,11 @@ fn complain(exit_code: u8, message: Str) -> u8 {
 }
 
 fn main() -> u8 {
+  claim (result == 0) == (run returned _)
+  claim (result == 4) == (journal.parse failed _)
+  claim if result != 0 and result != 6 { io.write_stdout never called }
+  claim io.write_stdout.calls.size <= 1
+
   run() catch e {
     return match e {
       Failure(failure) => complain(failure.exit_code, failure.name)
