@@ -77,6 +77,8 @@ pub fn parse(bytes: [u8]) -> Journal {
   // P1 speaks of line order, and its proof of positions in this list, so the two have to agree.
   claim if succeeds { is_in_line_order(result.events) }
 
+  claim terminates
+
   var journal = Journal {}, line = 0
   for raw_text in bytes.split('\n') {
     invariant every event in journal.events { event.line <= line }

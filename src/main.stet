@@ -1,6 +1,8 @@
 // Traces a wheat delivery through a mill's journal, as SPEC.md describes.
 //
 // This is the only module that reads or writes anything.
+must not panic
+
 import io
 import system { Setting }
 import ./journal { BadLine }

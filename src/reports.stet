@@ -25,6 +25,7 @@ pub fn answer(journal: Journal, query: Query) -> Text {
   claim fails == (word is not none)
   claim if fails Unknown(unknown) { word == unknown.word }
   claim if succeeds { is_report(result, journal.events, query) }
+  claim terminates
 
   match query {
     :check => "ok {journal.events.size} events\n"
@@ -47,6 +48,9 @@ fn forward(journal: Journal, delivery: Str) -> Text {
   for done, (lot, line) in lots {
     invariant report == "delivery {delivery}\n".bytes + lot_lines(journal.events, lots[..done])
     invariant total_left == left_in(journal.events, lots[..done])
+
+    // A list has at most 2^48 items, and a weight is below 2^30, so the total can't overflow.
+    invariant 0 <= total_left <= done * (1 << 78)
 
     kg = journal.lots[lot]
     report.add("lot {lot} line {line} packed {kg.packed} reworked {kg.reworked} left {kg.left()}\n")

@@ -111,6 +111,8 @@ pub spec fn packs(action: Action, lot: Str) -> Bool {
 
 // R8: the sum of the lot's pack weights.
 pub spec fn packed_kg(events: [Event], lot: Str) -> Int {
+  claim result <= events.size * 1_000_000_000
+
   events.sum(event => if event.action is :pack(_, name, kg) and name == lot { kg } else { 0 })
 }
 

@@ -18,6 +18,7 @@ pub fn Weights.left(self) -> Total {
 
 pub fn Weights.pack(edit self, kg: Int) {
   require kg > 0
+  proved require @packed + kg < 1 << 127
   claim @packed == old @packed + kg and @reworked == old @reworked
 
   @packed += kg
