@@ -40,6 +40,10 @@ pub spec fn left_in(events: [Event], lots: [(Str, Int)]) -> Int {
   lots.sum(((lot, _)) => left_kg(events, lot))
 }
 
+pub spec fn total_line(events: [Event], lots: [(Str, Int)], bins: [(Str, Int)]) -> [u8] {
+  "total lots {lots.size} bins {bins.size} left {left_in(events, lots)}\n"
+}
+
 pub spec fn is_forward_report(report: [u8], events: [Event], delivery: Str) -> Bool {
   any lots: List<(Str, Int)>, bins: List<(Str, Int)> {
     lists(lots, lot => cause_line(events, delivery, :lot(lot)))
@@ -48,7 +52,7 @@ pub spec fn is_forward_report(report: [u8], events: [Event], delivery: Str) -> B
         == "delivery {delivery}\n".bytes
           + lot_lines(events, lots)
           + bin_lines(bins)
-          + "total lots {lots.size} bins {bins.size} left {left_in(events, lots)}\n".bytes
+          + total_line(events, lots, bins)
   }
 }
 
