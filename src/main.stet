@@ -46,6 +46,11 @@ fn parse_query(args: [Setting]) -> (Query, [Setting]) {
 fn read_name(argument: Str) -> Str { syntax.parse_name(argument) else fail Failure.name }
 
 fn read_journal(file: Setting?) -> List<u8> {
+  // Part of a journal can be a good journal too, and its answer would leave lots out.
+  claim if succeeds {
+    any io.Reader.read_all returned bytes { result == bytes }
+  }
+
   path: Path? = if file is some(name) and name != "-" { "{name}" } else { none }
   io.reader_or_stdin(path).read_all()
 }

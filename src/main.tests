@@ -1,5 +1,8 @@
 // These tests run the real main on a simulated machine.
-import server/scenarios { CommandResult, read_file, run_command, start_command, write_file }
+import tasks
+import server/scenarios {
+  CommandResult, main_host, read_file, run_command, start_command, write_file,
+}
 import ./model { random_mill }
 
 const mill = """
@@ -67,6 +70,42 @@ test "a journal that can't be read" with scenarios {
     for file in ["absent.txt", ".", "''", "--help", "j.txt/x"] {
       expect run_command("check {file}") == failure(3, "unreadable")
     }
+  })
+}
+
+test "a disk that fails partway gives no answer from part of the journal" with scenarios {
+  // The padding makes it take several reads, and any part of it that has D1 is a good journal.
+  padded = mill + "#\n".repeat(100_000) + "2024-03-01T16:00 pack F1 last 1\n"
+  with_tool(() => {
+    write_file("padded", padded)
+    whole = run_command("forward D1 padded")
+    expect whole.stdout.contains("\nlot last ")
+
+    // Fails each of the run's calls in turn, and then one past its last.
+    var call = 0
+    loop {
+      main_host().edit_disk(disk => disk.failing_calls = [call])
+      outcome = run_command("forward D1 padded")
+      if outcome == whole { break }
+      expect outcome == failure(3, "unreadable")
+      call += 1
+    }
+
+    expect call > 3
+  })
+}
+
+test "a journal that arrives slowly is read to its end" with scenarios {
+  with_tool(() => {
+    process = start_command("back L3")
+    for piece in mill.bytes.chunks(7) {
+      _ = tasks.sleep(1h)
+      process.type_bytes(piece)
+    }
+
+    process.close_input()
+    expect process.wait_for_exit(1m) == 0
+    expect process.stdout() == run_command("back L3 j.txt").stdout
   })
 }
 

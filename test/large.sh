@@ -34,6 +34,10 @@ expect $((count + 2)) "total deliveries $count" back "L$count" chain
 expect $((2 * count)) "$((4 * count - 1)) $now pack B$count L$count 1000000000" \
   why D1 "L$count" chain
 
+# A pipe hands the journal over in many pieces, and none of them may be lost.
+"$PROGRAM" forward D1 chain > from_file
+cat chain | "$PROGRAM" forward D1 | cmp - from_file
+
 # One silo takes every delivery and feeds every bin, and then the bins are cleaned out.
 awk -v count="$count" -v now=$now 'BEGIN {
   print now, "bin S"
