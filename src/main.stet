@@ -8,7 +8,7 @@ import system { Setting }
 import ./journal { BadLine }
 import ./reports { Query, Unknown }
 import ./syntax
-import ./wording { is_report }
+import ./wording { is_report, words_of }
 
 // P6: no file is changed, and nothing is printed unless every line that was read is good.
 claim never uses files except [files.read]
@@ -19,6 +19,11 @@ claim before io.write_stdout(_) {
     any journal.parse(parsed) returned _ { parsed == bytes }
   }
 }
+
+// SPEC.md's Reach. The limits in package.stet rule out the network and other programs.
+claim never uses Clock
+claim never uses Random
+claim never uses Env except [Env.args]
 
 // Each case's name is the line that goes to standard error.
 table Failure | exit_code: u8 {
@@ -34,6 +39,12 @@ const unknown_exit_code = 5
 // The arguments are matched by hand because there are no options, not even --help or --.
 // Returns the query, and the arguments that follow its own.
 fn parse_query(args: [Setting]) -> (Query, [Setting]) {
+  // The query is the one that was typed, and at most FILE follows it.
+  claim if succeeds {
+    args.map(arg => arg[..]) == words_of(result.0) + result.1.map(arg => arg[..])
+      and result.1.size <= 1
+  }
+
   match args.map(arg => arg[..]) {
     ["check"] | ["check", _] => (:check, args[1..])
     ["forward", _] | ["forward", _, _] => (:forward(read_name(args[1])), args[2..])

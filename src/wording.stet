@@ -84,6 +84,16 @@ pub spec fn why_report(events: [Event], delivery: Str, lot: Str) -> [u8] {
   chain_lines(events, chain_from(events, delivery, cause))
 }
 
+// The arguments that ask this query, without FILE.
+pub spec fn words_of(query: Query) -> [Str] {
+  match query {
+    :check => ["check"]
+    :forward(delivery) => ["forward", delivery]
+    :back(lot) => ["back", lot]
+    :why(delivery, lot) => ["why", delivery, lot]
+  }
+}
+
 // Exit 5's word, if the query names something that the events don't have.
 pub spec fn unknown_word(events: [Event], query: Query) -> Str? {
   match query {
