@@ -42,7 +42,6 @@ proof fn row_is_printed(head: [u8], events: [Event], lots: [(Str, Int)], tail: [
   spec first = lot_lines(events, [lots[0]])
   prove lot_lines(events, lots) == first + lot_lines(events, lots[1..])
   if lots[0].0 == lot {
-    prove first.starts_with("lot {lot} line ")
     prove appears_at(report, "\nlot {lot} line ", head.size - 1)
   } else {
     row_is_printed(head + first, events, lots[1..], tail, lot)

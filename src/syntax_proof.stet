@@ -27,12 +27,4 @@ pub proof fn instants_keep_order(a: [u8], b: [u8]) {
   claim if micros_at(a) is some(first) and micros_at(b) is some(second) {
     (first < second) == precedes(a, b)
   }
-
-  if is_time(a)
-      and time.Date.of(year_of(a), month_of(a), day_of(a)) is some(first)
-      and is_time(b)
-      and time.Date.of(year_of(b), month_of(b), day_of(b)) is some(second) {
-    time.epoch_day_is_monotonic(first, second)
-    time.epoch_day_is_monotonic(second, first)
-  }
 }
