@@ -14,6 +14,9 @@
 5. The chain that `why` prints is real: each record takes from where the one before put the wheat,
    with no complete cleanout between them (R9).
 6. A journal with a bad line gives no answer at all, and no run changes the journal (P6).
+7. An answer comes from every event of the journal, and is printed whole. If the journal can't be
+   read to its end or the output is lost, the run fails.
+8. A report's weights are R8's sums, and its totals are those of the lines that it lists.
 
 ## Other rules that a user would notice
 - There are no options, so `--help` is a `usage` failure, and a FILE may start with a dash.

@@ -33,28 +33,63 @@ Each command holds the journal in memory, and takes time in proportion to it. A 
 million events (420 MB) took about 5 seconds and 1.8 GB.
 
 ## What's proved
-These hold for every list of events. Reading the journal's text into that list, and writing the
-answers out as text, are only tested.
+The proofs run from the journal's bytes to the bytes that are printed, for every journal.
 
+**Reading the journal**
+- Each line that isn't blank or a comment becomes exactly one event, in order, with that line's
+  number, verb and fields. No event is dropped, repeated or made up.
+- A journal is refused exactly when it has a bad line. The refusal has the first bad line's number
+  and R10's word for it.
+- A rework is allowed exactly when it takes at most what's left, a refusal changes nothing, and
+  reworked never passes packed (P3). In a journal that's accepted, no rework takes more than is left
+  of its lot at that line, and each lot's packed and reworked are R8's sums.
+
+**Tracing**
 - Tracing a delivery finds a lot exactly when a chain of events links the two, with no complete
   cleanout of a linking bin in between (P1). It finds a bin exactly when such a chain ends there,
   and the bin has had no complete cleanout since.
 - Each event changes what's affected exactly as P2 says, and each cause is the one that R7 gives.
-- The search behind `back` finds the same deliveries and causes for a lot as tracing each one forward.
-- The search behind `why` finds a chain exactly when the lot is affected. It's R9's chain, and each
-  event in it takes from where the one before put the wheat, with no complete cleanout between.
-- A rework is allowed exactly when it takes at most what's left, a refusal changes nothing, and
-  reworked never passes packed (P3). Applying it to the right lot's weights is only tested.
+- Taking a `clean` out of the events leaves every affected lot and bin affected (P5).
 
-It's also proved that the list of events is in line order. src/terms.stet defines the claims' terms.
+**The reports**
+- `forward` lists every affected lot and bin, once each and in byte order, and nothing else. Each has
+  its cause line, and each lot has R8's weights. The counts are those of the lists, and the total is
+  the sum of the listed lots' left. So a lot that any chain links to the delivery has a line.
+- `back` lists exactly the deliveries that affect the lot, in the same way and with the same cause
+  lines. `why` prints a chain exactly when the lot is affected. So the three agree (P4).
+- `why`'s chain is R9's, and each event in it takes from where the one before put the wheat, with no
+  complete cleanout between.
+- `check` prints the number of events.
+- A query is refused exactly when its delivery is never received or its lot is never packed, and the
+  delivery is checked first.
+
+**The whole program**
+- A run that exits with 0 has printed the whole report for the query that was typed, and nothing else.
+- It exits with 4 exactly when it has read a journal with a bad line. Only a run that exits with 0 or
+  6 writes to standard output, and none changes a file (P6).
+- It never panics, and no weight or total overflows. Checking and answering a journal that has been
+  read always ends.
+- It uses no clock, randomness or environment variable.
+
+### Where the proofs stop
+They take the bytes that std's reader returns to be the journal, and trust std's writer with the
+report. They don't cover running out of memory, or say how long a run takes.
+
+The claims are stated in SPEC.md's rules, written out again in src/grammar.stet (a line),
+src/validity.stet (R10), src/terms.stet (tracing and weights) and src/wording.stet (the reports). A
+misreading of SPEC.md that's in both those and the code would pass, so the tests check examples too.
 
 ## What's only tested
-- The journal's format, which bad line and word are reported (R10), the arguments and the exit codes.
-- The printed reports, with their order and totals. They're compared with a plain model's on random
-  journals, and P4, P5 and P6 are tested on such journals too.
-- Real files and pipes, lost output and large journals, by the scripts in test/.
+- Which command lines are refused, and that the named file or standard input is the one that's read.
+- The line on standard error, which of exits 2, 3, 5 and 6 a failure gets, and the failures' order.
+- That a journal is read to its end, even if it arrives slowly, and that a disk which fails partway
+  gives `unreadable` and no answer.
+- Real files and pipes and large journals, by the scripts in test/. They try exit 6 on a full device,
+  a closed output, a pipe whose reader has gone and one whose reader leaves partway.
+
+The reports are also compared with a plain model's on random journals, and P4, P5 and P6 are tested
+on such journals too.
 
 ## What's checked at run time
-The program can't write any file, and can read only those that its command line names. Weights are
-added in 128 bits, and an overflow would stop the program, though no journal that fits in memory
-can cause one.
+The runtime lets the program read only the files that its command line names. It can't write a file,
+use the network or run another program.
