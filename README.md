@@ -52,9 +52,10 @@ The proofs run from the journal's bytes to the bytes that are printed, for every
 - Taking a `clean` out of the events leaves every affected lot and bin affected (P5).
 
 **The reports**
-- `forward` lists every affected lot and bin, once each and in byte order, and nothing else. Each has
-  its cause line, and each lot has R8's weights. The counts are those of the lists, and the total is
-  the sum of the listed lots' left. So a lot that any chain links to the delivery has a line.
+- `forward` lists every affected lot and bin, once each and in byte order, and nothing else. Each
+  has its cause line, and each lot has R8's weights. The counts are those of the lists, and the
+  total is the sum of the listed lots' left. So a lot that any chain links to the delivery has a
+  line.
 - `back` lists exactly the deliveries that affect the lot, in the same way and with the same cause
   lines. `why` prints a chain exactly when the lot is affected. So the three agree (P4).
 - `why`'s chain is R9's, and each event in it takes from where the one before put the wheat, with no
@@ -64,9 +65,10 @@ The proofs run from the journal's bytes to the bytes that are printed, for every
   delivery is checked first.
 
 **The whole program**
-- A run that exits with 0 has printed the whole report for the query that was typed, and nothing else.
-- It exits with 4 exactly when it has read a journal with a bad line. Only a run that exits with 0 or
-  6 writes to standard output, and none changes a file (P6).
+- A run that exits with 0 has printed the whole report for the query that was typed, and nothing
+  else.
+- It exits with 4 exactly when it has read a journal with a bad line. Only a run that exits with 0
+  or 6 writes to standard output, and none changes a file (P6).
 - It never panics, and no weight or total overflows. Checking and answering a journal that has been
   read always ends.
 - It uses no clock, randomness or environment variable.
@@ -84,8 +86,8 @@ misreading of SPEC.md that's in both those and the code would pass, so the tests
 - The line on standard error, which of exits 2, 3, 5 and 6 a failure gets, and the failures' order.
 - That a journal is read to its end, even if it arrives slowly, and that a disk which fails partway
   gives `unreadable` and no answer.
-- Real files and pipes and large journals, by the scripts in test/. They try exit 6 on a full device,
-  a closed output, a pipe whose reader has gone and one whose reader leaves partway.
+- Real files and pipes and large journals, by the scripts in test/. They try exit 6 on a full
+  device, a closed output, a pipe whose reader has gone and one whose reader leaves partway.
 
 The reports are also compared with a plain model's on random journals, and P4, P5 and P6 are tested
 on such journals too.

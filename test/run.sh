@@ -59,5 +59,5 @@ for lost in /dev/full '&-' '&4'; do
   expect 6 '' '' sh -c "\"\$PROGRAM\" back L mill >$lost 2>$lost"
 done
 
-# With a stream closed, the journal may be opened under that stream's number. It still isn't written.
+# With a stream closed, the journal may be opened under its number, but is never written.
 cmp mill original
