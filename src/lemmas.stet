@@ -1,8 +1,8 @@
 // Shows that a place has a cause (R7) exactly when some chain of events reaches it (P1).
 import ./events { Event, Place }
 import ./terms {
-  Chain, cause_before, chain_from, follows, is_chain, is_chain_to_lot, puts_into, reaches, receives,
-  stays_in, takes_from,
+  Chain, cause_before, chain_from, follows, is_chain, is_chain_to_lot, is_packed, puts_into,
+  reaches, receives, stays_in, takes_from,
 }
 
 // Whether the event at `position` puts some of the delivery somewhere.
@@ -79,4 +79,12 @@ pub proof fn lot_has_cause_if_chained(events: [Event], delivery: Str, lot: Str) 
     == any chain: Chain { is_chain_to_lot(events, delivery, chain.positions, lot) }
 
   has_cause_if_reached(events, delivery, :lot(lot))
+}
+
+// Only a pack can affect a lot, so each lot in a recall has weights to report.
+pub proof fn affected_lot_is_packed(events: [Event], delivery: Str, lot: Str, end: Int) {
+  decreases end
+  claim if cause_before(events, delivery, :lot(lot), end) is not none { is_packed(events, lot) }
+
+  if end > 0 { affected_lot_is_packed(events, delivery, lot, end - 1) }
 }

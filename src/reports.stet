@@ -3,6 +3,7 @@ part reports_proof
 
 import ./events { Event, Place }
 import ./journal { Journal }
+import ./lemmas
 import ./origins
 import ./syntax
 import ./tracing
@@ -27,6 +28,8 @@ pub fn answer(journal: Journal, query: Query) -> Text {
   claim if succeeds { is_report(result, journal.events, query) }
   claim terminates
 
+  if find_unknown(journal, query) is some(unknown) { fail unknown }
+
   match query {
     :check => "ok {journal.events.size} events\n"
     :forward(delivery) => forward(journal, delivery)
@@ -35,13 +38,21 @@ pub fn answer(journal: Journal, query: Query) -> Text {
   }
 }
 
+fn find_unknown(journal: Journal, query: Query) -> Unknown? {
+  claim result?.word == unknown_word(journal.events, query)
+
+  match query {
+    :forward(delivery) | :why(delivery, _) if not journal.deliveries.has(delivery) => :delivery
+    :back(lot) | :why(_, lot) if not journal.lots.has(lot) => :lot
+    else => none
+  }
+}
+
 // A name, and its cause line.
 type Row = (Str, Int)
 
 fn forward(journal: Journal, delivery: Str) -> Text {
-  claim if succeeds { is_forward_report(result, journal.events, delivery) }
-
-  if not journal.deliveries.has(delivery) { fail Unknown.delivery }
+  claim is_forward_report(result, journal.events, delivery)
 
   (lots, bins) = affected_rows(journal.events, delivery)
   var report = "delivery {delivery}\n", total_left: Total = 0
@@ -52,6 +63,8 @@ fn forward(journal: Journal, delivery: Str) -> Text {
     // A list has at most 2^48 items, and a weight is below 2^30, so the total can't overflow.
     invariant 0 <= total_left <= done * (1 << 78)
 
+    // The lot has weights, so looking them up is safe.
+    proof lemmas.affected_lot_is_packed(journal.events, delivery, lot, journal.events.size)
     kg = journal.lots[lot]
     report.add("lot {lot} line {line} packed {kg.packed} reworked {kg.reworked} left {kg.left()}\n")
     total_left += kg.left()
@@ -103,9 +116,7 @@ fn sort_rows(edit rows: List<Row>) {
 }
 
 fn back(journal: Journal, lot: Str) -> Text {
-  claim if succeeds { is_back_report(result, journal.events, lot) }
-
-  if not journal.lots.has(lot) { fail Unknown.lot }
+  claim is_back_report(result, journal.events, lot)
 
   deliveries = origin_rows(journal.events, lot)
   var report = "lot {lot}\n"
@@ -132,10 +143,7 @@ fn origin_rows(events: [Event], lot: Str) -> List<Row> {
 }
 
 fn why(journal: Journal, delivery: Str, lot: Str) -> Text {
-  claim if succeeds { result == why_report(journal.events, delivery, lot) }
-
-  if not journal.deliveries.has(delivery) { fail Unknown.delivery }
-  if not journal.lots.has(lot) { fail Unknown.lot }
+  claim result == why_report(journal.events, delivery, lot)
 
   chain = tracing.chain_to(journal.events, delivery, lot) else return "not affected\n"
   var report = ""
