@@ -1,4 +1,5 @@
 // These tests run the real main on a simulated machine.
+import sim
 import tasks
 import server/scenarios {
   CommandResult, main_host, read_file, run_command, start_command, write_file,
@@ -92,6 +93,41 @@ test "a disk that fails partway gives no answer from part of the journal" with s
     }
 
     expect call > 3
+  })
+}
+
+// Runs the query once for each of its file operations, saving `after` over `before` just ahead of
+// that operation. Returns the outcomes, from the earliest save to the latest.
+fn outcomes_of_saving(query: Str, before: Str, after: Str) -> List<CommandResult> {
+  var outcomes = List<CommandResult>()
+  loop {
+    write_file("live", before)
+    _ = tasks.sleep(1m)  // So that the save has a later modification time.
+    (outcome, saved) = sim.pause_at_file_operation(
+      outcomes.size + 1,
+      1m,
+      () => run_command("{query} live"),
+      _ => write_file("live", after),
+    )
+    if saved is none { return outcomes }
+    outcomes.push(outcome)
+  }
+}
+
+// A comment that makes a journal take several reads.
+const padding = "#".repeat(20_000) + "\n"
+
+// D reaches L whichever bin it is, but not in one version's start joined to another's end.
+fn journal_through(bin: Str) -> Text {
+  journal_of(["bin A", "bin B", "receive D {bin} 1"]) + padding + journal_of(["pack {bin} L 1"])
+}
+
+test "correcting the journal during a run doesn't lose a delivery" with scenarios {
+  with_tool(() => {
+    found = printed(["lot L", "delivery D line 5", "total deliveries 1"])
+    outcomes = outcomes_of_saving("back L", journal_through("A"), journal_through("B"))
+    expect outcomes.size > 3
+    for outcome in outcomes { expect [found, failure(3, "unreadable")].has(outcome) }
   })
 }
 
