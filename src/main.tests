@@ -131,6 +131,46 @@ test "correcting the journal during a run doesn't lose a delivery" with scenario
   })
 }
 
+// What another program does to the journal. A save that has only begun leaves its first lines.
+type Change = append | replace | begin_saving
+
+test "whenever the journal changes, an answer comes from one whole version of it" (
+  change: Change,
+  seed: u32,
+  other_seed: u32,
+  position: u8,
+) with scenarios {
+  lines = random_mill(seed, 40).lines
+  cut = Int(position) % lines.size
+  start = lines[..cut].map(line => "{line}\n").join("") + padding
+  whole = start + lines[cut..].join("\n")
+  (before, after) = match change {
+    :append => (start, whole)
+    :replace => (whole, padding + random_mill(other_seed, 40).lines.join("\n"))
+    :begin_saving => (whole, start)
+  }
+
+  with_tool(() => {
+    earlier = run_command("forward a", input: before)
+    later = run_command("forward a", input: after)
+    refusal = failure(3, "unreadable")
+    outcomes = outcomes_of_saving("forward a", before, after)
+    expect outcomes.size > 3 and outcomes[0] == later
+
+    for step, outcome in outcomes {
+      // A run's first two operations open the file and look at it. Until then, it can't tell a
+      // half-saved journal from a short one.
+      allowed: List<CommandResult> = match change {
+        :append => [earlier, later]
+        :replace => [earlier, later, refusal]
+        :begin_saving => if step < 2 { [later] } else { [earlier, refusal] }
+      }
+
+      expect allowed.has(outcome)
+    }
+  })
+}
+
 test "a journal that arrives slowly is read to its end" with scenarios {
   with_tool(() => {
     process = start_command("back L3")
