@@ -19,6 +19,8 @@
 8. A report's weights are R8's sums, and its totals are those of the lines that it lists.
 
 ## Other rules that a user would notice
+- A journal file may be appended to while it's being read. If it's rewritten or cut meanwhile, the
+  run answers from one whole version or fails with `unreadable`, and can be tried again.
 - There are no options, so `--help` is a `usage` failure, and a FILE may start with a dash.
 - A comment may hold any bytes, even ones that aren't UTF-8.
 - A byte-order mark isn't skipped: it is part of the first field, so line 1 fails with `time`.

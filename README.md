@@ -86,6 +86,8 @@ misreading of SPEC.md that's in both those and the code would pass, so the tests
 - The line on standard error, which of exits 2, 3, 5 and 6 a failure gets, and the failures' order.
 - That a journal is read to its end, even if it arrives slowly, and that a disk which fails partway
   gives `unreadable` and no answer.
+- That a file which is saved during a run gives one whole version's answer or `unreadable`, and
+  that appending to it does no harm.
 - Real files and pipes and large journals, by the scripts in test/. They try exit 6 on a full
   device, a closed output, a pipe whose reader has gone and one whose reader leaves partway.
 

@@ -56,14 +56,33 @@ fn parse_query(args: [Setting]) -> (Query, [Setting]) {
 
 fn read_name(argument: Str) -> Str { syntax.parse_name(argument) else fail Failure.name }
 
-fn read_journal(file: Setting?) -> List<u8> {
-  // Part of a journal can be a good journal too, and its answer would leave lots out.
+fn read_journal(path: Setting?) -> List<u8> {
+  // Part of a journal can be a good journal too, and its answer would leave lots out. So a file
+  // goes through `read_one_version`, even as standard input, and a stream is read to its end.
   claim if succeeds {
-    any io.Reader.read_all returned bytes { result == bytes }
+    (any read_one_version returned bytes { result == bytes })
+      or (io.open_stdin returned none and any io.read_stdin returned bytes { result == bytes })
   }
 
-  path: Path? = if file is some(name) and name != "-" { "{name}" } else { none }
-  io.reader_or_stdin(path).read_all()
+  if path is some(name) and name != "-" { return read_one_version(io.open("{name}")) }
+  if io.open_stdin() is some(file) { read_one_version(file) } else { io.read_stdin() }
+}
+
+// Fails if the file changes meanwhile, unless it's only appended to. Starting again, as
+// `File.read_all` does by itself, would often find a save that's half done.
+fn read_one_version(file: io.File) -> List<u8> {
+  claim if succeeds {
+    (any io.Reader.read_all returned bytes { result == bytes })
+      or any io.File.read_all returned bytes { result == bytes }
+  }
+
+  opened = file.stat()
+  bytes = file.reader().read_all()
+  if opened.kind != :file or file.stat() == opened { return bytes }
+
+  latest = file.read_all()
+  if latest.size < opened.size or not latest.starts_with(bytes) { fail file.error(:changed) }
+  latest
 }
 
 fn run() {
