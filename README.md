@@ -67,6 +67,8 @@ The proofs run from the journal's bytes to the bytes that are printed, for every
 **The whole program**
 - A run that exits with 0 has printed the whole report for the query that was typed, and nothing
   else.
+- A run fails only if its command line, its journal or its query is refused, or reading or writing
+  fails.
 - It exits with 4 exactly when it has read a journal with a bad line. Only a run that exits with 0
   or 6 writes to standard output, and none changes a file (P6).
 - It never panics, and no weight or total overflows. Checking and answering a journal that has been

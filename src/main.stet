@@ -97,6 +97,20 @@ fn run() {
     }
   }
 
+  // The query comes from the command line, as it was typed.
+  claim before parse_query(given) {
+    any Env.args returned typed { given == typed }
+  }
+
+  // A run gives up only if one of its steps does.
+  claim if fails {
+    parse_query failed _
+      or read_journal failed _
+      or journal.parse failed _
+      or reports.answer failed _
+      or io.write_stdout failed _
+  }
+
   args = Env.args()
   (query, rest) = parse_query(args)
   bytes = read_journal(rest.first()) catch _ { fail Failure.unreadable }
