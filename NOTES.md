@@ -3,6 +3,11 @@
 ## Open questions about the spec
 - Is a failure's line only the word that SPEC.md gives, or may it say more? It is only the word,
   as in `usage` or `line 7: no-bin`, so that a script can match it exactly.
+- Should a journal have to show that it's complete, say by a closing line? SPEC.md has none, and
+  lets the last line go without an LF. So a journal that's cut short is answered as if it were
+  whole: a final `pack B L17 3000` that's cut to `pack B L17 300` is accepted.
+- Should a CR inside a line be refused? SPEC.md ends lines only at LF. So a journal whose lines end
+  in CR alone, and whose first is a comment, is one long comment, and `check` says `ok 0 events`.
 
 ## Rules that must always hold
 1. No lot that may hold the suspect wheat is left out of a recall, and no lot is recalled unless
@@ -14,8 +19,8 @@
 5. The chain that `why` prints is real: each record takes from where the one before put the wheat,
    with no complete cleanout between them (R9).
 6. A journal with a bad line gives no answer at all, and no run changes the journal (P6).
-7. An answer comes from every event of the journal, and is printed whole. If the journal can't be
-   read to its end or the output is lost, the run fails.
+7. An answer comes from every event of one version of the journal, and is printed whole. If the
+   journal can't be read to its end or the output is lost, the run fails.
 8. A report's weights are R8's sums, and its totals are those of the lines that it lists.
 
 ## Other rules that a user would notice

@@ -73,11 +73,15 @@ The proofs run from the journal's bytes to the bytes that are printed, for every
   or 6 writes to standard output, and none changes a file (P6).
 - It never panics, and no weight or total overflows. Checking and answering a journal that has been
   read always ends.
-- It uses no clock, randomness or environment variable.
+- Its own code uses no clock, randomness or environment variable.
 
 ### Where the proofs stop
-They take the bytes that std's reader returns to be the journal, and trust std's writer with the
-report. They don't cover running out of memory, or say how long a run takes.
+They take the bytes that were read to be the journal, and trust std's writer with the report. They
+don't cover running out of memory, which ends a run with exit 102, or say how long a run takes.
+
+A journal that's cut short can look whole, and then its answer leaves lots out with no warning. That
+can happen if the command that pipes it in dies, or if a save is already under way when the run
+starts. So wait for a save or a copy to finish before you ask.
 
 The claims are stated in SPEC.md's rules, written out again in src/grammar.stet (a line),
 src/validity.stet (R10), src/terms.stet (tracing and weights) and src/wording.stet (the reports). A
@@ -89,7 +93,8 @@ misreading of SPEC.md that's in both those and the code would pass, so the tests
 - That a journal is read to its end, even if it arrives slowly, and that a disk which fails partway
   gives `unreadable` and no answer.
 - That a file which is saved during a run gives one whole version's answer or `unreadable`, and
-  that appending to it does no harm.
+  that appending to it does no harm. A save is noticed by the file's size or modification time.
+  Standard input isn't watched if it's partly read already, or open for writing too.
 - Real files and pipes and large journals, by the scripts in test/. They try exit 6 on a full
   device, a closed output, a pipe whose reader has gone and one whose reader leaves partway.
 
@@ -98,4 +103,5 @@ on such journals too.
 
 ## What's checked at run time
 The runtime lets the program read only the files that its command line names. It can't write a file,
-use the network or run another program.
+use the network or run another program. The runtime itself draws random bytes as it starts, and
+reads a few STET_ variables: `STET_ACCESS_LIMITS=report-only` turns these checks into warnings.
