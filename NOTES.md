@@ -1,20 +1,15 @@
 # Notes
 
 ## Open questions about the spec
-- Is a failure's line only the word that SPEC.md gives, or may it say more? It is only the word,
-  as in `usage` or `line 7: no-bin`, so that a script can match it exactly.
-- Should a journal have to show that it's complete, say by a closing line? SPEC.md has none, and
-  lets the last line go without an LF. So a journal that's cut short is answered as if it were
-  whole: a final `pack B L17 3000` that's cut to `pack B L17 300` is accepted.
-- Should a CR inside a line be refused? SPEC.md ends lines only at LF. So a journal whose lines end
-  in CR alone, and whose first is a comment, is one long comment, and `check` says `ok 0 events`.
+None.
 
 ## Rules that must always hold
 1. No lot that may hold the suspect wheat is left out of a recall, and no lot is recalled unless
    the journal links it to that delivery (P1).
 2. Only a recorded complete cleanout clears a bin, and nothing clears a lot (P2). Forgetting to
    record a cleanout can only widen a recall (P5).
-3. Nobody reworks more of a lot than is left of it (P3).
+3. Nobody reworks, dispatches or destroys more of a lot than is in stock, and no customer returns
+   more of it than they have (P3, R8).
 4. `forward`, `back` and `why` never disagree about a delivery and a lot (P4).
 5. The chain that `why` prints is real: each record takes from where the one before put the wheat,
    with no complete cleanout between them (R9).
@@ -22,8 +17,19 @@
 7. An answer comes from every event of one version of the journal, and is printed whole. If the
    journal can't be read to its end or the output is lost, the run fails.
 8. A report's weights are R8's sums, and its totals are those of the lines that it lists.
+9. Every kilogram is accounted for. After every line, no stock or out is negative, and a lot's
+   packed equals reworked plus destroyed plus out plus stock. In a recall, the customers' outs add
+   up to the total's (P7).
+10. `recall` lists exactly the lots and bins that `forward` lists for any of its deliveries, once
+    each, and exactly the customers ever dispatched those lots (P8).
+11. A dispatch, a return or a destroy changes nothing that `forward`, `back` or `why` finds (R11).
+    On a journal without them, those commands and `check` answer as they did before there were any.
 
 ## Other rules that a user would notice
+- A failure's line is only the word that SPEC.md gives, as in `usage` or `line 7: no-bin`.
+- A journal needs no closing line, so one that's cut short is answered as if it were whole.
+- A CR inside a line doesn't end it, and isn't refused for its own sake. So a journal whose lines
+  end in CR alone, and whose first is a comment, is one long comment.
 - A journal file may be appended to while it's being read. If it's rewritten or cut meanwhile, the
   run answers from one whole version or fails with `unreadable`, and can be tried again.
 - There are no options, so `--help` is a `usage` failure, and a FILE may start with a dash.
