@@ -10,6 +10,7 @@ pub type Action =
   | pack(bin: Str, lot: Str, kg: Kg)
   | rework(lot: Str, bin: Str, kg: Kg)
   | clean(bin: Str, mode: Cleanout)
+  | destroy(lot: Str, kg: Kg)
 
 // `line` is the event's line number, which starts at 1, and `text` is that line without its ending.
 pub data Event { line: Int, text: [u8], action: Action }
@@ -25,6 +26,6 @@ pub fn Action.transfer(self) -> Transfer? {
     :move(from, to, _) => Transfer { source: :bin(from), target: :bin(to) }
     :pack(bin, lot, _) => Transfer { source: :bin(bin), target: :lot(lot) }
     :rework(lot, bin, _) => Transfer { source: :lot(lot), target: :bin(bin) }
-    :declare(_) | :receive(_, _, _) | :clean(_, _) => none
+    :declare(_) | :receive(_, _, _) | :clean(_, _) | :destroy(_, _) => none
   }
 }

@@ -86,7 +86,7 @@ pub spec fn time_field(text: [u8]) -> [u8] { fields_of(text).first() else [] }
 spec fn field_count(verb: [u8]) -> Int? {
   match verb {
     "bin" => 1
-    "clean" => 2
+    "clean" | "destroy" => 2
     "receive" | "move" | "pack" | "rework" => 3
     else => none
   }
@@ -101,7 +101,8 @@ pub spec fn malformed_word(fields: [List<u8>]) -> Str? {
   if fields.size > 2 + count { return "extra" }
   if not is_name(fields[2]) or (count == 3 and not is_name(fields[3])) { return "name" }
   if count == 3 and not is_kg(fields[4]) { return "kg" }
-  if count == 2 and fields[3] != "complete" and fields[3] != "partial" { return "mode" }
+  if fields[1] == "destroy" and not is_kg(fields[3]) { return "kg" }
+  if fields[1] == "clean" and fields[3] != "complete" and fields[3] != "partial" { return "mode" }
   none
 }
 
@@ -125,6 +126,10 @@ pub spec fn says(fields: [List<u8>], action: Action) -> Bool {
       and fields[1] == "clean"
       and fields[2] == bin
       and fields[3] == if mode == :complete { "complete" } else { "partial" }
+    :destroy(lot, kg) => fields.size == 4
+      and fields[1] == "destroy"
+      and fields[2] == lot
+      and value_of_digits(fields[3], 10) == kg
   }
 }
 

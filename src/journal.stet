@@ -4,7 +4,8 @@ import ./grammar { are_events_of, is_as_written, lines_of, time_field }
 import ./syntax { Entry, Malformed }
 import ./weights { Weights }
 import ./terms {
-  is_declared, is_in_line_order, is_packed, is_received, left_kg, packed_kg, reworked_kg,
+  destroyed_kg, is_declared, is_in_line_order, is_packed, is_received, packed_kg, reworked_kg,
+  stock_kg, takes_stock,
 }
 import ./validity { conflict_word, is_bad_line }
 
@@ -34,16 +35,17 @@ pub type Journal {
   claim every lot: Str {
     (@lots.get(lot)?.packed else 0) == packed_kg(@events, lot)
       and (@lots.get(lot)?.reworked else 0) == reworked_kg(@events, lot)
+      and (@lots.get(lot)?.destroyed else 0) == destroyed_kg(@events, lot)
   }
 
-  // R8: each rework takes at most what was left of its lot just before it.
+  // R8: no event takes more than its lot's stock just before it.
   claim every position, event in @events {
-    if event.action is :rework(lot, _, kg) { kg <= left_kg(@events[..position], lot) }
+    if takes_stock(event.action) is some((lot, kg)) { kg <= stock_kg(@events[..position], lot) }
   }
 
   // So no lot is ever overdrawn, even for a while before a later pack makes it up.
   claim every lot: Str {
-    every end in 0..=@events.size { left_kg(@events[..end], lot) >= 0 }
+    every end in 0..=@events.size { stock_kg(@events[..end], lot) >= 0 }
   }
 
 // `word` is R10's word for what's wrong with the line.
@@ -137,6 +139,10 @@ fn Journal.add(edit self, line: Int, text: [u8], entry: Entry) {
       if not lot_weights.rework(kg) { fail Conflict.too_much }
     }
     :clean(bin, _) => @check_declared(bin)
+    :destroy(lot, kg) => {
+      edit lot_weights = @lots.get(lot) else fail Conflict.no_lot
+      if not lot_weights.destroy(kg) { fail Conflict.too_much }
+    }
   }
 
   @latest_time = entry.time

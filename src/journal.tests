@@ -59,6 +59,20 @@ test "a rework takes at most what is left at that moment" {
     == "line 4: too-much"
 }
 
+test "a rework or a destroy takes at most the stock at that moment" {
+  earlier = each("rework L B 2", "destroy L 2")
+  verb = each("rework L B", "destroy L")
+  start = ["bin B", "pack B L 5", "pack B M 9", earlier]
+  expect verdict_of(start + ["{verb} 3"[..]]) == "events on lines [1, 2, 3, 4, 5]"
+  expect verdict_of(start + ["{verb} 4"[..], "pack B L 9"]) == "line 5: too-much"
+}
+
+test "a lot has to be packed before anything else is done with it" {
+  event = each("rework X X 1", "destroy X 1")
+  expect verdict_of(["bin X", "receive X X 1", "pack X L 1", event, "pack X X 1"])
+    == "line 4: no-lot"
+}
+
 test "the first word that applies is reported" {
   expect verdict("2024-03-01T08:01 bin B\n2024-03-01T08:00 move X X 0") == "line 2: kg"
   expect verdict("2024-03-01T08:01 bin B\n2024-03-01T08:00 move X X 1") == "line 2: order"

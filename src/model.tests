@@ -14,6 +14,7 @@ pub type Mill {
   pub readonly received: Set<Text> = Set(),
   pub readonly packed: Map<Text, Int> = Map(),
   reworked: Map<Text, Int> = Map(),
+  destroyed: Map<Text, Int> = Map(),
   bins: Map<(Text, Text), Cause> = Map(),
   lots: Map<(Text, Text), Cause> = Map(),
 }
@@ -26,13 +27,14 @@ pub fn random_mill(seed: u32, size: Int) -> Mill {
     first = names[rng.below(names.size)]
     second = names[rng.below(names.size)]
     kg = if rng.below(4) == 0 { 1_000_000_000 } else { 1 + rng.below(3) }
-    match rng.below(14) {
+    match rng.below(15) {
       0 | 1 => mill.receive(first, second, kg)
       2..=4 => if first != second { mill.move(first, second, kg) }
       5 | 6 => mill.pack(first, second, kg)
-      7..=9 => if kg <= mill.left(first) { mill.rework(first, second, kg) }
+      7..=9 => if kg <= mill.stock(first) { mill.rework(first, second, kg) }
       10 | 11 => mill.clean_out(first)
       12 => _ = mill.record("clean {first} partial")
+      13 => if kg <= mill.stock(first) { mill.destroy(first, kg) }
       else => mill.lines.push(if kg == 1 { "" } else { "# note" })
     }
   }
@@ -70,6 +72,11 @@ fn Mill.rework(edit self, lot: Text, bin: Text, kg: Int) {
   pass_on(@lots, lot, edit @bins, bin, event)
 }
 
+fn Mill.destroy(edit self, lot: Text, kg: Int) {
+  _ = @record("destroy {lot} {kg}")
+  @destroyed.get_or_insert(lot, 0) += kg
+}
+
 fn Mill.clean_out(edit self, bin: Text) {
   _ = @record("clean {bin} complete")
   @bins.retain((key, _) => key.1 != bin)
@@ -90,6 +97,8 @@ fn pass_on(
 }
 
 fn Mill.left(self, lot: Text) -> Int { (@packed.get(lot) else 0) - (@reworked.get(lot) else 0) }
+
+fn Mill.stock(self, lot: Text) -> Int { @left(lot) - (@destroyed.get(lot) else 0) }
 
 pub fn Mill.forward(self, delivery: Text) -> Text {
   var report = "delivery {delivery}\n", lots = 0, bins = 0, left = 0

@@ -107,6 +107,10 @@ fn parse_action(verb: [u8], fields: [[u8]]) -> Action {
       check_count(fields, 2)
       :clean(read_name(fields[0]), read_mode(fields[1]))
     }
+    "destroy" => {
+      check_count(fields, 2)
+      :destroy(read_name(fields[0]), read_kg(fields[1]))
+    }
     else => fail Malformed.verb
   }
 }

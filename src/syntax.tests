@@ -14,6 +14,7 @@ test "each verb's fields are read in order" {
   expect parse_line("2024-03-01T08:00 rework L1 F1 4")?.action == :rework("L1", "F1", 4)
   expect parse_line("2024-03-01T08:00 clean F1 complete")?.action == :clean("F1", :complete)
   expect parse_line("2024-03-01T08:00 clean F1 partial")?.action == :clean("F1", :partial)
+  expect parse_line("2024-03-01T08:00 destroy L1 5")?.action == :destroy("L1", 5)
 }
 
 test "only spaces and tabs separate fields" {
@@ -75,8 +76,15 @@ test "a weight is from 1 to 1000000000, with no sign or leading zero" {
 }
 
 test "each verb takes an exact number of fields" {
-  (verb, count) =
-    each(("bin", 1), ("receive", 3), ("move", 3), ("pack", 3), ("rework", 3), ("clean", 2))
+  (verb, count) = each(
+    ("bin", 1),
+    ("receive", 3),
+    ("move", 3),
+    ("pack", 3),
+    ("rework", 3),
+    ("clean", 2),
+    ("destroy", 2),
+  )
   for given in 0..9 {
     expected = if given < count { "missing" } else if given > count { "extra" } else { "name" }
     expect verdict_after_time(verb + " ?".repeat(given)) == expected
@@ -92,4 +100,6 @@ test "the first word that applies is reported" {
   expect verdict_after_time("move A ? 0") == "name"
   expect verdict_after_time("clean ? fully") == "name"
   expect verdict_after_time("clean B Complete") == "mode"
+  expect verdict_after_time("destroy ? 0") == "name"
+  expect verdict_after_time("destroy L complete") == "kg"
 }

@@ -10,7 +10,7 @@ pub spec fn takes_from(action: Action) -> Place? {
   match action {
     :move(bin, _, _) | :pack(bin, _, _) => :bin(bin)
     :rework(lot, _, _) => :lot(lot)
-    :declare(_) | :receive(_, _, _) | :clean(_, _) => none
+    :declare(_) | :receive(_, _, _) | :clean(_, _) | :destroy(_, _) => none
   }
 }
 
@@ -18,7 +18,7 @@ pub spec fn puts_into(action: Action) -> Place? {
   match action {
     :receive(_, bin, _) | :move(_, bin, _) | :rework(_, bin, _) => :bin(bin)
     :pack(_, lot, _) => :lot(lot)
-    :declare(_) | :clean(_, _) => none
+    :declare(_) | :clean(_, _) | :destroy(_, _) => none
   }
 }
 
@@ -123,6 +123,23 @@ pub spec fn reworked_kg(events: [Event], lot: Str) -> Int {
 
 pub spec fn left_kg(events: [Event], lot: Str) -> Int {
   packed_kg(events, lot) - reworked_kg(events, lot)
+}
+
+// R8: the sum of the lot's destroy weights.
+pub spec fn destroyed_kg(events: [Event], lot: Str) -> Int {
+  events.sum(event => if event.action is :destroy(name, kg) and name == lot { kg } else { 0 })
+}
+
+pub spec fn stock_kg(events: [Event], lot: Str) -> Int {
+  packed_kg(events, lot) - reworked_kg(events, lot) - destroyed_kg(events, lot)
+}
+
+// R8: the lot whose stock the action takes from, and how much it takes.
+pub spec fn takes_stock(action: Action) -> (Str, Int)? {
+  match action {
+    :rework(lot, _, kg) | :destroy(lot, kg) => (lot, kg)
+    :declare(_) | :receive(_, _, _) | :move(_, _, _) | :pack(_, _, _) | :clean(_, _) => none
+  }
 }
 
 pub spec fn is_packed(events: [Event], lot: Str) -> Bool {

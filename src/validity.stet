@@ -1,11 +1,11 @@
 // R10's checks that depend on earlier lines, for claims to use. It calls nothing of the program's.
 import ./events { Action, Event }
 import ./grammar { fields_of, is_skipped, malformed_word, precedes, says, time_field }
-import ./terms { is_declared, is_packed, left_kg }
+import ./terms { is_declared, is_packed, stock_kg, takes_stock }
 
 spec fn uses_undeclared_bin(earlier: [Event], action: Action) -> Bool {
   match action {
-    :declare(_) => false
+    :declare(_) | :destroy(_, _) => false
     :move(from, to, _) => not is_declared(earlier, from) or not is_declared(earlier, to)
     :receive(_, bin, _) | :pack(bin, _, _) | :rework(_, bin, _) | :clean(bin, _) =>
       not is_declared(earlier, bin)
@@ -21,8 +21,12 @@ pub spec fn conflict_word(earlier: [Event], text: [u8], action: Action) -> Str? 
   if action is :move(from, to, _) and from == to { return "same-bin" }
   if action is :declare(bin) and is_declared(earlier, bin) { return "bin-exists" }
   if uses_undeclared_bin(earlier, action) { return "no-bin" }
-  if action is :rework(lot, _, _) and not is_packed(earlier, lot) { return "no-lot" }
-  if action is :rework(lot, _, kg) and kg > left_kg(earlier, lot) { return "too-much" }
+
+  if takes_stock(action) is some((lot, kg)) {
+    if not is_packed(earlier, lot) { return "no-lot" }
+    if kg > stock_kg(earlier, lot) { return "too-much" }
+  }
+
   none
 }
 
