@@ -10,6 +10,8 @@ pub type Action =
   | pack(bin: Str, lot: Str, kg: Kg)
   | rework(lot: Str, bin: Str, kg: Kg)
   | clean(bin: Str, mode: Cleanout)
+  | dispatch(lot: Str, customer: Str, kg: Kg)
+  | take_back(customer: Str, lot: Str, kg: Kg)  // The journal's verb is `return`.
   | destroy(lot: Str, kg: Kg)
 
 // `line` is the event's line number, which starts at 1, and `text` is that line without its ending.
@@ -26,6 +28,7 @@ pub fn Action.transfer(self) -> Transfer? {
     :move(from, to, _) => Transfer { source: :bin(from), target: :bin(to) }
     :pack(bin, lot, _) => Transfer { source: :bin(bin), target: :lot(lot) }
     :rework(lot, bin, _) => Transfer { source: :lot(lot), target: :bin(bin) }
-    :declare(_) | :receive(_, _, _) | :clean(_, _) | :destroy(_, _) => none
+    :declare(_) | :receive(_, _, _) | :clean(_, _) => none
+    :dispatch(_, _, _) | :take_back(_, _, _) | :destroy(_, _) => none
   }
 }

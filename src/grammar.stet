@@ -87,7 +87,7 @@ spec fn field_count(verb: [u8]) -> Int? {
   match verb {
     "bin" => 1
     "clean" | "destroy" => 2
-    "receive" | "move" | "pack" | "rework" => 3
+    "receive" | "move" | "pack" | "rework" | "dispatch" | "return" => 3
     else => none
   }
 }
@@ -126,6 +126,8 @@ pub spec fn says(fields: [List<u8>], action: Action) -> Bool {
       and fields[1] == "clean"
       and fields[2] == bin
       and fields[3] == if mode == :complete { "complete" } else { "partial" }
+    :dispatch(lot, customer, kg) => says_transfer(fields, "dispatch", lot, customer, kg)
+    :take_back(customer, lot, kg) => says_transfer(fields, "return", customer, lot, kg)
     :destroy(lot, kg) => fields.size == 4
       and fields[1] == "destroy"
       and fields[2] == lot

@@ -1,11 +1,13 @@
 // Reads a whole journal, and makes the checks of R10 that depend on earlier lines.
 import ./events { Action, Event }
 import ./grammar { are_events_of, is_as_written, lines_of, time_field }
+import ./shipments { Shipment }
 import ./syntax { Entry, Malformed }
 import ./weights { Weights }
 import ./terms {
-  destroyed_kg, is_declared, is_in_line_order, is_packed, is_received, packed_kg, reworked_kg,
-  stock_kg, takes_stock,
+  customer_out_kg, destroyed_kg, dispatched_kg, first_dispatch, is_declared, is_in_line_order,
+  is_packed, is_received, last_dispatch, out_kg, packed_kg, returned_kg, reworked_kg, stock_kg,
+  takes_stock,
 }
 import ./validity { conflict_word, is_bad_line }
 
@@ -14,6 +16,7 @@ pub type Journal {
   pub readonly events: List<Event> = [],
   pub readonly deliveries: Set<Str> = Set(),
   pub readonly lots: Map<Str, Weights> = Map(),
+  pub readonly shipments: Map<Str, Map<Str, Shipment>> = Map(),  // By lot, and then by customer.
   bins: Set<Str> = Set(),
   latest_time: Moment? = none,
 }
@@ -36,6 +39,16 @@ pub type Journal {
     (@lots.get(lot)?.packed else 0) == packed_kg(@events, lot)
       and (@lots.get(lot)?.reworked else 0) == reworked_kg(@events, lot)
       and (@lots.get(lot)?.destroyed else 0) == destroyed_kg(@events, lot)
+      and (@lots.get(lot)?.out else 0) == out_kg(@events, lot)
+  }
+
+  // `shipments` has exactly what was dispatched, with each customer's own sums.
+  claim every lot: Str, customer: Str {
+    shipment = @shipments.get(lot)?.get(customer)
+    shipment?.first == first_dispatch(@events, lot, customer)
+      and shipment?.last == last_dispatch(@events, lot, customer)
+      and (shipment?.dispatched else 0) == dispatched_kg(@events, lot, customer)
+      and (shipment?.returned else 0) == returned_kg(@events, lot, customer)
   }
 
   // R8: no event takes more than its lot's stock just before it.
@@ -48,6 +61,11 @@ pub type Journal {
     every end in 0..=@events.size { stock_kg(@events[..end], lot) >= 0 }
   }
 
+  // P7: nor has a customer ever returned more than they were sent.
+  claim every lot: Str, customer: Str {
+    every end in 0..=@events.size { customer_out_kg(@events[..end], lot, customer) >= 0 }
+  }
+
 // `word` is R10's word for what's wrong with the line.
 pub data BadLine { line: Int, word: Text }
 
@@ -57,6 +75,7 @@ table Conflict | word: Str {
   bin_exists   | "bin-exists"
   no_bin       | "no-bin"
   no_lot       | "no-lot"
+  not_sent     | "not-sent"
   too_much     | "too-much"
 }
 
@@ -139,6 +158,20 @@ fn Journal.add(edit self, line: Int, text: [u8], entry: Entry) {
       if not lot_weights.rework(kg) { fail Conflict.too_much }
     }
     :clean(bin, _) => @check_declared(bin)
+    :dispatch(lot, customer, kg) => {
+      edit lot_weights = @lots.get(lot) else fail Conflict.no_lot
+      if not lot_weights.dispatch(kg) { fail Conflict.too_much }
+      position = @events.size
+      edit customers = @shipments.get_or_insert(lot, Map())
+      customers.get_or_insert(customer, Shipment(position)).dispatch(kg, position)
+    }
+    :take_back(customer, lot, kg) => {
+      edit lot_weights = @lots.get(lot) else fail Conflict.no_lot
+      edit customers = @shipments.get(lot) else fail Conflict.not_sent
+      edit shipment = customers.get(customer) else fail Conflict.not_sent
+      if not shipment.take_back(kg) { fail Conflict.too_much }
+      lot_weights.take_back(kg)
+    }
     :destroy(lot, kg) => {
       edit lot_weights = @lots.get(lot) else fail Conflict.no_lot
       if not lot_weights.destroy(kg) { fail Conflict.too_much }

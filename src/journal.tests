@@ -59,16 +59,38 @@ test "a rework takes at most what is left at that moment" {
     == "line 4: too-much"
 }
 
-test "a rework or a destroy takes at most the stock at that moment" {
-  earlier = each("rework L B 2", "destroy L 2")
-  verb = each("rework L B", "destroy L")
+test "a rework, a dispatch or a destroy takes at most the stock at that moment" {
+  earlier = each("rework L B 2", "dispatch L C 2", "destroy L 2")
+  verb = each("rework L B", "dispatch L C", "destroy L")
   start = ["bin B", "pack B L 5", "pack B M 9", earlier]
   expect verdict_of(start + ["{verb} 3"[..]]) == "events on lines [1, 2, 3, 4, 5]"
   expect verdict_of(start + ["{verb} 4"[..], "pack B L 9"]) == "line 5: too-much"
 }
 
+test "returned flour is stock like any other" {
+  verb = each("rework L B", "dispatch L C", "dispatch L E", "destroy L")
+  start = ["bin B", "pack B L 5", "dispatch L C 5", "return C L 3"]
+  expect verdict_of(start + ["{verb} 3"[..]]) == "events on lines [1, 2, 3, 4, 5]"
+  expect verdict_of(start + ["{verb} 4"[..]]) == "line 5: too-much"
+}
+
+test "a return brings at most that customer's out for that lot" {
+  start = [
+    "bin B", "pack B L 9", "pack B M 9", "dispatch L C 3", "dispatch L E 6", "dispatch M C 9",
+  ]
+  expect verdict_of(start + ["return C L 3"]) == "events on lines [1, 2, 3, 4, 5, 6, 7]"
+  expect verdict_of(start + ["return C L 4"]) == "line 7: too-much"
+  expect verdict_of(start + ["return C L 3", "return C L 1"]) == "line 8: too-much"
+}
+
+test "a return needs an earlier dispatch of that lot to that customer" {
+  other = each("dispatch M C 1", "dispatch L c 1", "dispatch M L 1", "bin C")
+  expect verdict_of(["bin B", "pack B L 5", "pack B M 5", other, "return C L 9", "dispatch L C 1"])
+    == "line 5: not-sent"
+}
+
 test "a lot has to be packed before anything else is done with it" {
-  event = each("rework X X 1", "destroy X 1")
+  event = each("rework X X 1", "dispatch X L 1", "return L X 1", "destroy X 1")
   expect verdict_of(["bin X", "receive X X 1", "pack X L 1", event, "pack X X 1"])
     == "line 4: no-lot"
 }
@@ -76,6 +98,7 @@ test "a lot has to be packed before anything else is done with it" {
 test "the first word that applies is reported" {
   expect verdict("2024-03-01T08:01 bin B\n2024-03-01T08:00 move X X 0") == "line 2: kg"
   expect verdict("2024-03-01T08:01 bin B\n2024-03-01T08:00 move X X 1") == "line 2: order"
+  expect verdict("2024-03-01T08:01 bin B\n2024-03-01T08:00 return C L 1") == "line 2: order"
   expect verdict_of(["move X X 1"]) == "line 1: same-bin"
   expect verdict_of(["rework L X 1"]) == "line 1: no-bin"
   expect verdict_of(["bin B", "pack B L 1", "rework L X 2"]) == "line 3: no-bin"

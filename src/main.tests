@@ -20,6 +20,28 @@ const mill = """
 
   """
 
+const mill_with_customers = """
+  2024-03-01T08:00 bin S1
+  2024-03-01T08:00 bin F1
+  2024-03-01T08:00 receive D1 S1 20000
+  2024-03-01T09:00 move S1 F1 5000
+  2024-03-01T10:00 pack F1 L1 3000
+  2024-03-01T11:00 clean F1 complete
+  2024-03-01T12:00 receive D2 F1 4000
+  2024-03-01T13:00 pack F1 L2 2000
+  2024-03-02T08:00 dispatch L1 Ash 1000
+  2024-03-02T09:00 dispatch L2 Ash 1500
+  2024-03-02T10:00 dispatch L1 Birch 1200
+  2024-03-03T08:00 dispatch L1 Ash 500
+  2024-03-03T09:00 dispatch L2 Cole 500
+  2024-03-04T08:00 return Ash L1 600
+  2024-03-04T09:00 rework L1 F1 700
+  2024-03-04T10:00 destroy L1 50
+  2024-03-04T11:00 pack F1 L3 900
+  2024-03-05T08:00 dispatch L3 Birch 100
+
+  """
+
 // Runs a test's commands on a machine that has `mill` in j.txt.
 fn with_tool(scene: fn()) {
   scenarios.run(main, autostart: false, files: [("j.txt", mill)], scene)
@@ -55,6 +77,38 @@ test "a bad line is reported by its number" with scenarios {
     expect run_command("check", input: journal_of(["bin B", "receive D1 B"]))
       == failure(4, "line 2: missing")
     expect run_command("check", input: "\u{feff}{mill}") == failure(4, "line 1: time")
+  })
+}
+
+// Returns a journal in which Ash has 300 of L1's 500 kg, followed by these events from line 6 on.
+fn after_dispatch(events: [Str]) -> Text {
+  journal_of(["bin B", "receive D1 B 900", "pack B L1 500", "pack B L2 100", "dispatch L1 Ash 300"])
+    + journal_of(events)
+}
+
+test "flour that isn't there can't be reworked or returned" with scenarios {
+  with_tool(() => {
+    expect run_command("check", input: after_dispatch(["destroy L1 50", "rework L1 B 151"]))
+      == failure(4, "line 7: too-much")
+    expect run_command("check", input: after_dispatch(["return Ash L2 1"]))
+      == failure(4, "line 6: not-sent")
+    returns = after_dispatch(["dispatch L1 Birch 200", "return Ash L1 300", "return Ash L1 1"])
+    expect run_command("check", input: returns) == failure(4, "line 8: too-much")
+  })
+}
+
+test "check counts dispatches, returns and destroys, and forward's left ignores them"
+    with scenarios {
+  with_tool(() => {
+    expect run_command("check", input: mill_with_customers) == printed(["ok 18 events"])
+    expect run_command("forward D1", input: mill_with_customers) == printed([
+      "delivery D1",
+      "lot L1 line 5 packed 3000 reworked 700 left 2300",
+      "lot L3 line 17 packed 900 reworked 0 left 900",
+      "bin F1 line 15",
+      "bin S1 line 3",
+      "total lots 2 bins 2 left 3200",
+    ])
   })
 }
 
@@ -140,13 +194,13 @@ test "whenever the journal changes, an answer comes from one whole version of it
   other_seed: u32,
   position: u8,
 ) with scenarios {
-  lines = random_mill(seed, 40).lines
+  lines = random_mill(seed, 64).lines
   cut = Int(position) % lines.size
   start = lines[..cut].map(line => "{line}\n").join("") + padding
   whole = start + lines[cut..].join("\n")
   (before, after) = match change {
     :append => (start, whole)
-    :replace => (whole, padding + random_mill(other_seed, 40).lines.join("\n"))
+    :replace => (whole, padding + random_mill(other_seed, 64).lines.join("\n"))
     :begin_saving => (whole, start)
   }
 
@@ -335,6 +389,7 @@ table Mistake | word: Str    | line: Str {
   bin_exists  | "bin-exists" | "2024-03-01T08:00 bin a"
   no_bin      | "no-bin"     | "2024-03-01T08:00 pack new a 1"
   no_lot      | "no-lot"     | "2024-03-01T08:00 rework new a 1"
+  not_sent    | "not-sent"   | "2024-03-01T08:00 return a small 1"
   too_much    | "too-much"   | "2024-03-01T08:00 rework small a 2"
 }
 
@@ -343,7 +398,7 @@ test "P6: a bad line anywhere stops every command, and no run changes the journa
   mistake: Mistake,
   offset: u8,
 ) with scenarios {
-  var lines = copy random_mill(seed, 40).lines
+  var lines = copy random_mill(seed, 64).lines
   lines.insert(model.names.size, "2024-03-01T08:00 pack a small 1")
   good = lines.join("\n")
 

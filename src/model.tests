@@ -2,11 +2,14 @@
 // command should print for them. It calls nothing of the program's.
 import random
 
-// Bins, deliveries and lots share these names, which are in byte order.
+// Bins, deliveries, lots and customers share these names, which are in byte order.
 pub const names: List<Text> = ["0", "B", "a", "a.1"]
 
 // `chain` is what `why` would print, from the receive to the cause line.
 data Cause { line: Int, chain: Text }
+
+// A dispatch or a return.
+data Trip { lot: Text, customer: Text, kg: Int }
 
 // The keys of `bins` and `lots` are (delivery, name).
 pub type Mill {
@@ -15,6 +18,8 @@ pub type Mill {
   pub readonly packed: Map<Text, Int> = Map(),
   reworked: Map<Text, Int> = Map(),
   destroyed: Map<Text, Int> = Map(),
+  dispatches: List<Trip> = [],
+  returns: List<Trip> = [],
   bins: Map<(Text, Text), Cause> = Map(),
   lots: Map<(Text, Text), Cause> = Map(),
 }
@@ -27,7 +32,7 @@ pub fn random_mill(seed: u32, size: Int) -> Mill {
     first = names[rng.below(names.size)]
     second = names[rng.below(names.size)]
     kg = if rng.below(4) == 0 { 1_000_000_000 } else { 1 + rng.below(3) }
-    match rng.below(15) {
+    match rng.below(22) {
       0 | 1 => mill.receive(first, second, kg)
       2..=4 => if first != second { mill.move(first, second, kg) }
       5 | 6 => mill.pack(first, second, kg)
@@ -35,6 +40,8 @@ pub fn random_mill(seed: u32, size: Int) -> Mill {
       10 | 11 => mill.clean_out(first)
       12 => _ = mill.record("clean {first} partial")
       13 => if kg <= mill.stock(first) { mill.destroy(first, kg) }
+      14..=17 => if kg <= mill.stock(first) { mill.dispatch(first, second, kg) }
+      18..=20 => if kg <= mill.customer_out(first, second) { mill.take_back(first, second, kg) }
       else => mill.lines.push(if kg == 1 { "" } else { "# note" })
     }
   }
@@ -72,6 +79,16 @@ fn Mill.rework(edit self, lot: Text, bin: Text, kg: Int) {
   pass_on(@lots, lot, edit @bins, bin, event)
 }
 
+fn Mill.dispatch(edit self, lot: Text, customer: Text, kg: Int) {
+  _ = @record("dispatch {lot} {customer} {kg}")
+  @dispatches.push(Trip { lot, customer, kg })
+}
+
+fn Mill.take_back(edit self, lot: Text, customer: Text, kg: Int) {
+  _ = @record("return {customer} {lot} {kg}")
+  @returns.push(Trip { lot, customer, kg })
+}
+
 fn Mill.destroy(edit self, lot: Text, kg: Int) {
   _ = @record("destroy {lot} {kg}")
   @destroyed.get_or_insert(lot, 0) += kg
@@ -98,7 +115,18 @@ fn pass_on(
 
 fn Mill.left(self, lot: Text) -> Int { (@packed.get(lot) else 0) - (@reworked.get(lot) else 0) }
 
-fn Mill.stock(self, lot: Text) -> Int { @left(lot) - (@destroyed.get(lot) else 0) }
+fn trips_of(trips: [Trip], lot: Text, customer: Text) -> List<Trip> {
+  trips.filter(trip => trip.lot == lot and trip.customer == customer)
+}
+
+fn Mill.customer_out(self, lot: Text, customer: Text) -> Int {
+  trips_of(@dispatches, lot, customer).sum(trip => trip.kg)
+    - trips_of(@returns, lot, customer).sum(trip => trip.kg)
+}
+
+fn Mill.out(self, lot: Text) -> Int { names.sum(customer => @customer_out(lot, customer)) }
+
+fn Mill.stock(self, lot: Text) -> Int { @left(lot) - (@destroyed.get(lot) else 0) - @out(lot) }
 
 pub fn Mill.forward(self, delivery: Text) -> Text {
   var report = "delivery {delivery}\n", lots = 0, bins = 0, left = 0

@@ -1,7 +1,7 @@
 import ./model { random_mill }
 
 // Journals range from a few events, where little is affected, to enough for long chains.
-type JournalSize = Int where 0 <= it <= 120
+type JournalSize = Int where 0 <= it <= 190
 
 fn ask(lines: [Text], query: Query) -> Text {
   text = lines.join("\n")
@@ -62,12 +62,31 @@ test "P5: deleting a clean never shrinks a recall" (seed: u32, size: JournalSize
   }
 }
 
+test "R11: the old queries take no notice of a dispatch, a return or a destroy" (
+  seed: u32,
+  size: JournalSize,
+) {
+  mill = random_mill(seed, size)
+  without: List<Text> = mill.lines.map(line => match line.split(' ').get(1) {
+    some("dispatch" | "return" | "destroy") => "#"
+    else => line
+  })
+
+  for delivery in mill.received {
+    expect ask(mill.lines, :forward(delivery)) == ask(without, :forward(delivery))
+    for lot, _ in mill.packed {
+      expect ask(mill.lines, :back(lot)) == ask(without, :back(lot))
+      expect ask(mill.lines, :why(delivery, lot)) == ask(without, :why(delivery, lot))
+    }
+  }
+}
+
 test "a damaged journal is answered or refused, and never causes a panic" (
   seed: u32,
   position: u16,
   new_byte: u8?,
 ) {
-  var bytes = random_mill(seed, 30).lines.join("\n").into_bytes()
+  var bytes = random_mill(seed, 48).lines.join("\n").into_bytes()
   index = Int(position) % bytes.size
   if new_byte is some(byte) { bytes[index] = byte } else { bytes.truncate(index) }
 

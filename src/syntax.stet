@@ -39,7 +39,7 @@ pub fn parse_line(line: [u8]) -> Entry? {
   Entry { time: moment, action: parse_action(verb, fields[2..]) }
 }
 
-// Returns none unless the bytes are a well-formed name of a bin, a delivery or a lot.
+// Returns none unless the bytes are a well-formed name of a bin, delivery, lot or customer.
 pub fn parse_name(field: [u8]) -> Str? {
   claim (result is not none) == is_name(field)
   claim if result is some(name) { name == field }
@@ -106,6 +106,14 @@ fn parse_action(verb: [u8], fields: [[u8]]) -> Action {
     "clean" => {
       check_count(fields, 2)
       :clean(read_name(fields[0]), read_mode(fields[1]))
+    }
+    "dispatch" => {
+      check_count(fields, 3)
+      :dispatch(read_name(fields[0]), read_name(fields[1]), read_kg(fields[2]))
+    }
+    "return" => {
+      check_count(fields, 3)
+      :take_back(read_name(fields[0]), read_name(fields[1]), read_kg(fields[2]))
     }
     "destroy" => {
       check_count(fields, 2)

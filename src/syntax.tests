@@ -14,6 +14,8 @@ test "each verb's fields are read in order" {
   expect parse_line("2024-03-01T08:00 rework L1 F1 4")?.action == :rework("L1", "F1", 4)
   expect parse_line("2024-03-01T08:00 clean F1 complete")?.action == :clean("F1", :complete)
   expect parse_line("2024-03-01T08:00 clean F1 partial")?.action == :clean("F1", :partial)
+  expect parse_line("2024-03-01T08:00 dispatch L1 C 7")?.action == :dispatch("L1", "C", 7)
+  expect parse_line("2024-03-01T08:00 return C L1 6")?.action == :take_back("C", "L1", 6)
   expect parse_line("2024-03-01T08:00 destroy L1 5")?.action == :destroy("L1", 5)
 }
 
@@ -83,6 +85,8 @@ test "each verb takes an exact number of fields" {
     ("pack", 3),
     ("rework", 3),
     ("clean", 2),
+    ("dispatch", 3),
+    ("return", 3),
     ("destroy", 2),
   )
   for given in 0..9 {
@@ -100,6 +104,8 @@ test "the first word that applies is reported" {
   expect verdict_after_time("move A ? 0") == "name"
   expect verdict_after_time("clean ? fully") == "name"
   expect verdict_after_time("clean B Complete") == "mode"
+  expect verdict_after_time(each("dispatch L ? 0", "return ? L 0")) == "name"
+  expect verdict_after_time(each("dispatch L C 0", "return C L 0")) == "kg"
   expect verdict_after_time("destroy ? 0") == "name"
   expect verdict_after_time("destroy L complete") == "kg"
 }

@@ -10,7 +10,8 @@ pub spec fn takes_from(action: Action) -> Place? {
   match action {
     :move(bin, _, _) | :pack(bin, _, _) => :bin(bin)
     :rework(lot, _, _) => :lot(lot)
-    :declare(_) | :receive(_, _, _) | :clean(_, _) | :destroy(_, _) => none
+    :declare(_) | :receive(_, _, _) | :clean(_, _) => none
+    :dispatch(_, _, _) | :take_back(_, _, _) | :destroy(_, _) => none
   }
 }
 
@@ -18,7 +19,8 @@ pub spec fn puts_into(action: Action) -> Place? {
   match action {
     :receive(_, bin, _) | :move(_, bin, _) | :rework(_, bin, _) => :bin(bin)
     :pack(_, lot, _) => :lot(lot)
-    :declare(_) | :clean(_, _) | :destroy(_, _) => none
+    :declare(_) | :clean(_, _) => none
+    :dispatch(_, _, _) | :take_back(_, _, _) | :destroy(_, _) => none
   }
 }
 
@@ -130,14 +132,65 @@ pub spec fn destroyed_kg(events: [Event], lot: Str) -> Int {
   events.sum(event => if event.action is :destroy(name, kg) and name == lot { kg } else { 0 })
 }
 
+pub spec fn dispatches(action: Action, lot: Str, customer: Str) -> Bool {
+  action is :dispatch(sent, to, _) and sent == lot and to == customer
+}
+
+pub spec fn is_sent(events: [Event], lot: Str, customer: Str) -> Bool {
+  events.any(event => dispatches(event.action, lot, customer))
+}
+
+// The position of the first dispatch of the lot to the customer.
+pub spec fn first_dispatch(events: [Event], lot: Str, customer: Str) -> Int? {
+  events.find_where(event => dispatches(event.action, lot, customer))
+}
+
+pub spec fn last_dispatch(events: [Event], lot: Str, customer: Str) -> Int? {
+  events.find_last_where(event => dispatches(event.action, lot, customer))
+}
+
+pub spec fn dispatched_kg(events: [Event], lot: Str, customer: Str) -> Int {
+  claim 0 <= result <= events.size * 1_000_000_000
+
+  events.sum(event => match event.action {
+    :dispatch(name, to, kg) if name == lot and to == customer => kg
+    else => 0
+  })
+}
+
+pub spec fn returned_kg(events: [Event], lot: Str, customer: Str) -> Int {
+  events.sum(event => match event.action {
+    :take_back(by, name, kg) if name == lot and by == customer => kg
+    else => 0
+  })
+}
+
+// R8: a customer's out for a lot.
+pub spec fn customer_out_kg(events: [Event], lot: Str, customer: Str) -> Int {
+  dispatched_kg(events, lot, customer) - returned_kg(events, lot, customer)
+}
+
+// R8: a lot's out, over all of its customers.
+pub spec fn out_kg(events: [Event], lot: Str) -> Int {
+  events.sum(event => match event.action {
+    :dispatch(name, _, kg) if name == lot => kg
+    :take_back(_, name, kg) if name == lot => -kg
+    else => 0
+  })
+}
+
 pub spec fn stock_kg(events: [Event], lot: Str) -> Int {
-  packed_kg(events, lot) - reworked_kg(events, lot) - destroyed_kg(events, lot)
+  packed_kg(events, lot)
+    - reworked_kg(events, lot)
+    - destroyed_kg(events, lot)
+    - out_kg(events, lot)
 }
 
 // R8: the lot whose stock the action takes from, and how much it takes.
 pub spec fn takes_stock(action: Action) -> (Str, Int)? {
   match action {
-    :rework(lot, _, kg) | :destroy(lot, kg) => (lot, kg)
+    :rework(lot, _, kg) | :dispatch(lot, _, kg) | :destroy(lot, kg) => (lot, kg)
+    :take_back(_, _, _) => none
     :declare(_) | :receive(_, _, _) | :move(_, _, _) | :pack(_, _, _) | :clean(_, _) => none
   }
 }

@@ -1,18 +1,18 @@
 // R10's checks that depend on earlier lines, for claims to use. It calls nothing of the program's.
 import ./events { Action, Event }
 import ./grammar { fields_of, is_skipped, malformed_word, precedes, says, time_field }
-import ./terms { is_declared, is_packed, stock_kg, takes_stock }
+import ./terms { customer_out_kg, is_declared, is_packed, is_sent, stock_kg, takes_stock }
 
 spec fn uses_undeclared_bin(earlier: [Event], action: Action) -> Bool {
   match action {
-    :declare(_) | :destroy(_, _) => false
+    :declare(_) | :dispatch(_, _, _) | :take_back(_, _, _) | :destroy(_, _) => false
     :move(from, to, _) => not is_declared(earlier, from) or not is_declared(earlier, to)
     :receive(_, bin, _) | :pack(bin, _, _) | :rework(_, bin, _) | :clean(bin, _) =>
       not is_declared(earlier, bin)
   }
 }
 
-// R10, 7 to 11: the first word that applies to a well-formed line, after these events.
+// R10, 7 to 12: the first word that applies to a well-formed line, after these events.
 pub spec fn conflict_word(earlier: [Event], text: [u8], action: Action) -> Str? {
   if earlier.last() is some(previous) and precedes(time_field(text), time_field(previous.text)) {
     return "order"
@@ -25,6 +25,12 @@ pub spec fn conflict_word(earlier: [Event], text: [u8], action: Action) -> Str? 
   if takes_stock(action) is some((lot, kg)) {
     if not is_packed(earlier, lot) { return "no-lot" }
     if kg > stock_kg(earlier, lot) { return "too-much" }
+  }
+
+  if action is :take_back(customer, lot, kg) {
+    if not is_packed(earlier, lot) { return "no-lot" }
+    if not is_sent(earlier, lot, customer) { return "not-sent" }
+    if kg > customer_out_kg(earlier, lot, customer) { return "too-much" }
   }
 
   none

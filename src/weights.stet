@@ -7,14 +7,15 @@ pub type Weights {
   pub readonly packed: Total,
   pub readonly reworked: Total,
   pub readonly destroyed: Total,
+  pub readonly out: Total,
 }
   // P3: reworked never passes packed.
   claim 0 <= @reworked <= @packed
 
   // P7: no weight is negative, and nor is the stock.
-  claim @destroyed >= 0 and @reworked + @destroyed <= @packed
+  claim @destroyed >= 0 and @out >= 0 and @reworked + @destroyed + @out <= @packed
 
-pub fn Weights.new() -> Weights { Weights { packed: 0, reworked: 0, destroyed: 0 } }
+pub fn Weights.new() -> Weights { Weights { packed: 0, reworked: 0, destroyed: 0, out: 0 } }
 
 pub fn Weights.left(self) -> Total {
   claim result == @packed - @reworked
@@ -24,17 +25,17 @@ pub fn Weights.left(self) -> Total {
 }
 
 pub fn Weights.stock(self) -> Total {
-  claim @packed == @reworked + @destroyed + result
+  claim @packed == @reworked + @destroyed + @out + result
   claim result >= 0
 
-  @left() - @destroyed
+  @left() - @destroyed - @out
 }
 
 pub fn Weights.pack(edit self, kg: Int) {
   require kg > 0
   proved require @packed + kg < 1 << 127
   claim @packed == old @packed + kg and @reworked == old @reworked
-  claim @destroyed == old @destroyed
+  claim @destroyed == old @destroyed and @out == old @out
 
   @packed += kg
 }
@@ -45,19 +46,41 @@ pub fn Weights.rework(edit self, kg: Int) -> Bool {
   claim never panics
   claim result == (kg <= (old self).stock())
   claim @reworked == if result { old @reworked + kg } else { old @reworked }
-  claim @packed == old @packed and @destroyed == old @destroyed
+  claim @packed == old @packed and @destroyed == old @destroyed and @out == old @out
 
   if kg > @stock() { return false }
   @reworked += kg
   true
 }
 
-// Returns whether it's allowed.
+// Returns whether the dispatch is allowed.
+pub fn Weights.dispatch(edit self, kg: Int) -> Bool {
+  require kg > 0
+  claim result == (kg <= (old self).stock())
+  claim @out == if result { old @out + kg } else { old @out }
+  claim @packed == old @packed and @reworked == old @reworked and @destroyed == old @destroyed
+
+  if kg > @stock() { return false }
+  @out += kg
+  true
+}
+
+// The limit on a return is the customer's own out, so the caller checks it.
+pub fn Weights.take_back(edit self, kg: Int) {
+  require kg > 0
+  proved require kg <= @out
+  claim @out == old @out - kg
+  claim @packed == old @packed and @reworked == old @reworked and @destroyed == old @destroyed
+
+  @out -= kg
+}
+
+// Returns whether that much may be destroyed.
 pub fn Weights.destroy(edit self, kg: Int) -> Bool {
   require kg > 0
   claim result == (kg <= (old self).stock())
   claim @destroyed == if result { old @destroyed + kg } else { old @destroyed }
-  claim @packed == old @packed and @reworked == old @reworked
+  claim @packed == old @packed and @reworked == old @reworked and @out == old @out
 
   if kg > @stock() { return false }
   @destroyed += kg
@@ -71,7 +94,7 @@ test "all that is left may be reworked, and no more" {
   expect lot.rework(200) and lot.rework(300) and lot.left() == 0
   expect not lot.rework(1)
   lot.pack(1)
-  expect lot.rework(1) and lot == Weights { packed: 501, reworked: 501, destroyed: 0 }
+  expect lot.rework(1) and lot == Weights { packed: 501, reworked: 501, destroyed: 0, out: 0 }
 }
 
 test "destroyed flour leaves the stock, but still counts as left" {
@@ -81,6 +104,15 @@ test "destroyed flour leaves the stock, but still counts as left" {
   expect lot.stock() == 300 and lot.left() == 500
   expect not lot.rework(301) and lot.rework(100)
   expect not lot.destroy(201) and lot.destroy(200) and lot.stock() == 0
+}
+
+test "dispatched flour leaves the stock until it's returned" {
+  var lot = Weights()
+  lot.pack(500)
+  expect not lot.dispatch(501) and lot.dispatch(500)
+  expect lot.stock() == 0 and lot.left() == 500
+  lot.take_back(200)
+  expect lot.out == 300 and not lot.rework(201) and lot.rework(200)
 }
 
 test "totals stay exact past 64 bits" {
