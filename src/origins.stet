@@ -5,7 +5,7 @@
 part origins_proof
 
 import ./events { Event, Place }
-import ./terms { cause_before, cleans_out, puts_into, receives, takes_from }
+import ./terms { cause_before, cleans_out, earlier_of, puts_into, receives, takes_from }
 
 // Returns each delivery that affects the lot, with the position of the lot's cause (R7).
 pub fn deliveries_in(events: [Event], lot: Str) -> Map<Str, Size> {

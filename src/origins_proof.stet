@@ -1,10 +1,6 @@
 // Shows that the backward pass finds the causes that R7 defines going forward.
 part of origins
 
-spec fn earlier_of(a: Int?, b: Int?) -> Int? {
-  if a is some(x) and b is some(y) { min(x, y) } else if a is none { b } else { a }
-}
-
 // The first pack that would bring wheat into the lot, if it were in the place just before `start`.
 spec fn first_pack(events: [Event], lot: Str, place: Place, start: Int) -> Int? {
   decreases events.size - start

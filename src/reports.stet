@@ -9,8 +9,8 @@ import ./syntax
 import ./tracing
 import ./weights { Total }
 import ./wording {
-  bin_lines, cause_line, chain_lines, delivery_lines, is_ascending, is_back_report,
-  is_forward_report, is_report, left_in, lists, lot_lines, unknown_word, why_report,
+  bin_lines, cause_line, chain_lines, delivery_lines, first_cause_line, is_ascending,
+  is_back_report, is_forward_report, is_report, left_in, lists, lot_lines, unknown_word, why_report,
 }
 
 pub type Query = check | forward(delivery: Str) | back(lot: Str) | why(delivery: Str, lot: Str)
@@ -54,7 +54,7 @@ type Row = (Str, Int)
 fn forward(journal: Journal, delivery: Str) -> Text {
   claim is_forward_report(result, journal.events, delivery)
 
-  (lots, bins) = affected_rows(journal.events, delivery)
+  (lots, bins) = affected_rows(journal.events, [delivery])
   var report = "delivery {delivery}\n", total_left: Total = 0
   for done, (lot, line) in lots {
     invariant report == "delivery {delivery}\n".bytes + lot_lines(journal.events, lots[..done])
@@ -81,18 +81,18 @@ fn forward(journal: Journal, delivery: Str) -> Text {
   report
 }
 
-// Returns the lots that the delivery affects, and then the bins.
-fn affected_rows(events: [Event], delivery: Str) -> (List<Row>, List<Row>) {
+// Returns the lots that any of the deliveries affects, and then the bins.
+fn affected_rows(events: [Event], deliveries: [Str]) -> (List<Row>, List<Row>) {
   from events
 
-  claim lists(result.0, lot => cause_line(events, delivery, :lot(lot)))
-  claim lists(result.1, bin => cause_line(events, delivery, :bin(bin)))
+  claim lists(result.0, lot => first_cause_line(events, deliveries, :lot(lot)))
+  claim lists(result.1, bin => first_cause_line(events, deliveries, :bin(bin)))
 
   var lots = List<Row>(), bins = List<Row>()
-  affected = tracing.affected_by(events, delivery)
+  affected = tracing.affected_by(events, deliveries)
   for place, cause in affected {
-    invariant lists_so_far(lots, events, delivery, lot => :lot(lot), _rest)
-    invariant lists_so_far(bins, events, delivery, bin => :bin(bin), _rest)
+    invariant lists_so_far(lots, events, deliveries, lot => :lot(lot), _rest)
+    invariant lists_so_far(bins, events, deliveries, bin => :bin(bin), _rest)
 
     line = events[cause].line
     match place {

@@ -11,16 +11,17 @@ spec fn has_distinct_names(rows: [Row]) -> Bool {
 spec fn lists_so_far(
   rows: [Row],
   events: [Event],
-  delivery: Str,
+  deliveries: [Str],
   place_of: fn(Str) -> Place,
   pending: SpecMap<Place, Size>,
 ) -> Bool {
   has_distinct_names(rows)
     and (every (name, line) in rows {
-      cause_line(events, delivery, place_of(name)) == line and not pending.has(place_of(name))
+      first_cause_line(events, deliveries, place_of(name)) == line
+        and not pending.has(place_of(name))
     })
     and every name: Str {
-      if cause_line(events, delivery, place_of(name)) is some(line) {
+      if first_cause_line(events, deliveries, place_of(name)) is some(line) {
         pending.has(place_of(name)) or rows.has((name, line))
       }
     }

@@ -6,6 +6,10 @@ pub spec fn receives(action: Action, delivery: Str) -> Bool {
   action is :receive(received, _, _) and received == delivery
 }
 
+pub spec fn receives_any(action: Action, deliveries: [Str]) -> Bool {
+  action is :receive(received, _, _) and deliveries.has(received)
+}
+
 pub spec fn takes_from(action: Action) -> Place? {
   match action {
     :move(bin, _, _) | :pack(bin, _, _) => :bin(bin)
@@ -90,6 +94,20 @@ pub spec fn cause_before(events: [Event], delivery: Str, place: Place, end: Int)
   } else {
     none
   }
+}
+
+pub spec fn earlier_of(a: Int?, b: Int?) -> Int? {
+  if a is some(x) and b is some(y) { min(x, y) } else if a is none { b } else { a }
+}
+
+// R12: the earliest of these deliveries' causes, or none if none of them affects the place.
+pub spec fn first_cause_before(events: [Event], deliveries: [Str], place: Place, end: Int) -> Int? {
+  decreases deliveries.size
+  claim if result is some(cause) { 0 <= cause < end <= events.size }
+
+  last = try deliveries.last()
+  others = deliveries[..deliveries.size - 1]
+  earlier_of(first_cause_before(events, others, place, end), cause_before(events, last, place, end))
 }
 
 // R9: the cause, as it stood just before the event at `position`, of the place that it took from.

@@ -1,22 +1,25 @@
-// Follows one delivery forward through the events (R2 to R7).
+// Follows deliveries forward through the events (R2 to R7).
+//
+// Their wheat is followed as one, so any number of them take a single pass (R12).
 import ./events { Action, Event, Place }
 import ./lemmas
 import ./terms {
-  Chain, cause_before, chain_from, cleans_out, is_chain_to_lot, puts_into, reaches, receives,
-  source_cause_at, takes_from,
+  Chain, cause_before, chain_from, cleans_out, first_cause_before, is_chain_to_lot, puts_into,
+  reaches, source_cause_at, takes_from,
 }
 
-// The bins and lots that one delivery affects. Each has its cause (R7), as a position in the list
-// of events.
+// The bins and lots that some deliveries affect. Each has its earliest cause (R7), as a position
+// in the list of events.
 pub type Affected = Map<Place, Size>
 
 // Applies the event at `position`.
-pub fn step(edit affected: Affected, delivery: Str, action: Action, position: Size) {
+pub fn step(edit affected: Affected, deliveries: Set<Str>, action: Action, position: Size) {
   from action
 
   spec before = old affected
   spec is_from_affected = takes_from(action) is some(source) and before.has(source)
-  spec brings_wheat = receives(action, delivery) or is_from_affected
+  spec brings_wheat =
+    (action is :receive(delivery, _, _) and deliveries.has(delivery)) or is_from_affected
 
   // P2, for bins and then for lots.
   claim every name: Str {
@@ -36,57 +39,57 @@ pub fn step(edit affected: Affected, delivery: Str, action: Action, position: Si
 
   if action is :clean(bin, :complete) {
     affected.swap_remove(:bin(bin))
-  } else if reached_place(affected, delivery, action) is some(place) and not affected.has(place) {
+  } else if reached_place(affected, deliveries, action) is some(place) and not affected.has(place) {
     affected[place] = position
   }
 }
 
-// Returns the place that the action may put some of the delivery into.
-fn reached_place(affected: Affected, delivery: Str, action: Action) -> Place? {
+// Returns the place that the action may put some of the deliveries' wheat into.
+fn reached_place(affected: Affected, deliveries: Set<Str>, action: Action) -> Place? {
   from action
 
-  if action is :receive(received, bin, _) and received == delivery { return :bin(bin) }
+  if action is :receive(received, bin, _) and deliveries.has(received) { return :bin(bin) }
   transfer = try action.transfer()
   if affected.has(transfer.source) { transfer.target } else { none }
 }
 
-// Returns what the delivery affects after all of the events.
-pub fn affected_by(events: [Event], delivery: Str) -> Affected {
+// Returns what any of the deliveries affects after all of the events.
+pub fn affected_by(events: [Event], deliveries: [Str]) -> Affected {
   from events
 
-  // P1: a lot is affected exactly when a chain of events links it to the delivery.
+  // P1: a lot is affected exactly when a chain of events links it to one of the deliveries.
   claim every lot: Str {
-    result.has(:lot(lot))
-      == any chain: Chain { is_chain_to_lot(events, delivery, chain.positions, lot) }
-  } by {
-    lemmas.lot_has_cause_if_chained(events, delivery, lot)
+    result.has(:lot(lot)) == any delivery in deliveries {
+      any chain: Chain { is_chain_to_lot(events, delivery, chain.positions, lot) }
+    }
   }
 
   // So is a bin, if it has had no complete cleanout since the chain's last event.
   claim every bin: Str {
-    result.has(:bin(bin)) == any chain: Chain {
-      reaches(events, delivery, chain.positions, :bin(bin), events.size)
+    result.has(:bin(bin)) == any delivery in deliveries {
+      any chain: Chain {
+        reaches(events, delivery, chain.positions, :bin(bin), events.size)
+      }
     }
-  } by {
-    lemmas.has_cause_if_reached(events, delivery, :bin(bin))
   }
 
-  claim has_causes(result, events, delivery, events.size)
+  claim has_causes(result, events, deliveries, events.size)
 
+  suspects = Set.of(deliveries)
   var affected = Affected()
   for position, event in events {
-    invariant has_causes(affected, events, delivery, position)
+    invariant has_causes(affected, events, deliveries, position)
 
-    step(edit affected, delivery, event.action, position)
+    step(edit affected, suspects, event.action, position)
   }
 
   affected
 }
 
-// Whether these are exactly R7's causes, as they stand just before the event at `end`.
-spec fn has_causes(affected: Affected, events: [Event], delivery: Str, end: Int) -> Bool {
+// Whether these are exactly R12's causes, as they stand just before the event at `end`.
+spec fn has_causes(affected: Affected, events: [Event], deliveries: [Str], end: Int) -> Bool {
   every place: Place {
-    affected.get(place) == cause_before(events, delivery, place, end)
+    affected.get(place) == first_cause_before(events, deliveries, place, end)
   }
 }
 
@@ -103,17 +106,19 @@ pub fn chain_to(events: [Event], delivery: Str, lot: Str) -> List<Int>? {
     lemmas.cause_has_chain(events, delivery, :lot(lot), events.size)
   }
 
+  suspects = Set.of([delivery])
+
   // A cleanout can change a bin's cause later, so each event keeps its source's cause as it stood.
   var affected = Affected(), source_causes = List<Size?>()
   for position, event in events {
-    invariant has_causes(affected, events, delivery, position)
+    invariant has_causes(affected, events, [delivery], position)
     invariant source_causes.size == position
     invariant every earlier in 0..position {
       source_causes[earlier] == source_cause_at(events, delivery, earlier)
     }
 
     source_causes.push(source_cause(affected, event.action))
-    step(edit affected, delivery, event.action, position)
+    step(edit affected, suspects, event.action, position)
   }
 
   last = try affected.get(:lot(lot))

@@ -1,7 +1,7 @@
-// Lists what D affects after these actions, each with the position of its cause.
-fn affected_after(actions: [Action]) -> Text {
+// Lists what the deliveries affect after these actions, each with the position of its cause.
+fn affected_after(actions: [Action], deliveries: [Str] = ["D"]) -> Text {
   events = List.filled_by(actions.size, at => Event { line: at + 1, text: "", action: actions[at] })
-  descriptions = affected_by(events, "D").map((place, cause) => match place {
+  descriptions = affected_by(events, deliveries).map((place, cause) => match place {
     :bin(name) => "bin {name} {cause}"
     :lot(name) => "lot {name} {cause}"
   })
@@ -42,4 +42,28 @@ test "rework passes on only what the lot holds by then" {
   expect affected_after(actions) == "bin F1 2, lot L 3"
   actions.push(:rework("L", "F2", 10))
   expect affected_after(actions) == "bin F1 2, bin F2 4, lot L 3"
+}
+
+test "several deliveries affect what any of them does, and the earliest cause counts" {
+  actions: List<Action> = [
+    :receive("D", "A", 1),
+    :receive("E", "B", 1),
+    :receive("F", "C", 1),
+    :pack("B", "L", 1),
+    :pack("A", "L", 1),
+    :move("A", "B", 1),
+    :pack("A", "M", 1),
+  ]
+  expect affected_after(actions, each(["D", "E"], ["E", "D"]))
+    == "bin A 0, bin B 1, lot L 3, lot M 6"
+}
+
+test "a cleanout clears every delivery's cause" {
+  actions: List<Action> = [
+    :receive("D", "A", 1),
+    :clean("A", :complete),
+    :receive("E", "A", 1),
+    :receive("D", "A", 1),
+  ]
+  expect affected_after(actions, ["D", "E"]) == "bin A 2"
 }

@@ -3,11 +3,19 @@
 import ./events { Event, Place }
 import ./grammar { fields_of }
 import ./reports { Query }
-import ./terms { cause_before, chain_from, is_packed, is_received, left_kg, packed_kg, reworked_kg }
+import ./terms {
+  cause_before, chain_from, first_cause_before, is_packed, is_received, left_kg, packed_kg,
+  reworked_kg,
+}
 
 // R7: the place's cause line at the journal's end, or none if the delivery doesn't affect it.
 pub spec fn cause_line(events: [Event], delivery: Str, place: Place) -> Int? {
   events[try cause_before(events, delivery, place, events.size)].line
+}
+
+// R12: the smallest of these deliveries' cause lines, or none if none of them affects the place.
+pub spec fn first_cause_line(events: [Event], deliveries: [Str], place: Place) -> Int? {
+  events[try first_cause_before(events, deliveries, place, events.size)].line
 }
 
 // Whether no name comes twice, and they're in ascending byte order.
