@@ -50,6 +50,7 @@ fn parse_query(args: [Setting]) -> (Query, [Setting]) {
     ["forward", _] | ["forward", _, _] => (:forward(read_name(args[1])), args[2..])
     ["back", _] | ["back", _, _] => (:back(read_name(args[1])), args[2..])
     ["why", _, _] | ["why", _, _, _] => (:why(read_name(args[1]), read_name(args[2])), args[3..])
+    ["recall", _] | ["recall", _, _] => (:recall(args[1].split(',').map(read_name)), args[2..])
     else => fail Failure.usage
   }
 }

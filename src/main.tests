@@ -357,6 +357,104 @@ test "why's failures, in their order" with scenarios {
   })
 }
 
+test "recall lists the lots, the bins and the customers" with scenarios {
+  with_tool(() => {
+    write_file("j.txt", mill_with_customers)
+    expect run_command("recall D1 j.txt") == printed([
+      "delivery D1",
+      "lot L1 line 5 packed 3000 reworked 700 destroyed 50 out 2100 stock 150",
+      "lot L3 line 17 packed 900 reworked 0 destroyed 0 out 100 stock 800",
+      "bin F1 line 15",
+      "bin S1 line 3",
+      "customer Birch lots 2 out 1300",
+      "sent L1 first 2024-03-02T10:00 last 2024-03-02T10:00 dispatched 1200 returned 0 out 1200",
+      "sent L3 first 2024-03-05T08:00 last 2024-03-05T08:00 dispatched 100 returned 0 out 100",
+      "customer Ash lots 1 out 900",
+      "sent L1 first 2024-03-02T08:00 last 2024-03-03T08:00 dispatched 1500 returned 600 out 900",
+      "total lots 2 bins 2 customers 2 packed 3900 reworked 700 destroyed 50 out 2200 stock 950",
+    ])
+  })
+}
+
+test "recall takes several deliveries, and a repeat counts once" with scenarios {
+  with_tool(() => {
+    expect run_command("recall D2,D1,D2", input: mill_with_customers) == printed([
+      "delivery D1",
+      "delivery D2",
+      "lot L1 line 5 packed 3000 reworked 700 destroyed 50 out 2100 stock 150",
+      "lot L2 line 8 packed 2000 reworked 0 destroyed 0 out 2000 stock 0",
+      "lot L3 line 17 packed 900 reworked 0 destroyed 0 out 100 stock 800",
+      "bin F1 line 7",
+      "bin S1 line 3",
+      "customer Ash lots 2 out 2400",
+      "sent L1 first 2024-03-02T08:00 last 2024-03-03T08:00 dispatched 1500 returned 600 out 900",
+      "sent L2 first 2024-03-02T09:00 last 2024-03-02T09:00 dispatched 1500 returned 0 out 1500",
+      "customer Birch lots 2 out 1300",
+      "sent L1 first 2024-03-02T10:00 last 2024-03-02T10:00 dispatched 1200 returned 0 out 1200",
+      "sent L3 first 2024-03-05T08:00 last 2024-03-05T08:00 dispatched 100 returned 0 out 100",
+      "customer Cole lots 1 out 500",
+      "sent L2 first 2024-03-03T09:00 last 2024-03-03T09:00 dispatched 500 returned 0 out 500",
+      "total lots 3 bins 2 customers 3 packed 5900 reworked 700 destroyed 50 out 4200 stock 950",
+    ])
+  })
+}
+
+test "recall counts an early dispatch and a full return, and ties go by name" with scenarios {
+  input = """
+    2024-05-01T08:00 bin A
+    2024-05-01T08:00 bin B
+    2024-05-01T08:00 receive D1 B 900
+    2024-05-01T09:00 pack A L1 500
+    2024-05-01T10:00 dispatch L1 ash 200
+    2024-05-01T11:00 pack B L1 100
+    2024-05-01T12:00 dispatch L1 A 400
+    2024-05-02T08:00 return A L1 400
+    2024-05-02T09:00 dispatch L1 Zed 200
+    2024-05-02T10:00 destroy L1 200
+    2024-05-02T11:00 clean B complete
+
+    """
+  with_tool(() => {
+    expect run_command("recall D1 -", input: input) == printed([
+      "delivery D1",
+      "lot L1 line 6 packed 600 reworked 0 destroyed 200 out 400 stock 0",
+      "customer Zed lots 1 out 200",
+      "sent L1 first 2024-05-02T09:00 last 2024-05-02T09:00 dispatched 200 returned 0 out 200",
+      "customer ash lots 1 out 200",
+      "sent L1 first 2024-05-01T10:00 last 2024-05-01T10:00 dispatched 200 returned 0 out 200",
+      "customer A lots 1 out 0",
+      "sent L1 first 2024-05-01T12:00 last 2024-05-01T12:00 dispatched 400 returned 400 out 0",
+      "total lots 1 bins 0 customers 3 packed 600 reworked 0 destroyed 200 out 400 stock 0",
+    ])
+  })
+}
+
+test "recall's failures, in their order" with scenarios {
+  with_tool(() => {
+    expect run_command("recall") == failure(2, "usage")
+    expect run_command("recall , absent.txt more") == failure(2, "usage")
+    for names in [
+      "''",
+      ",",
+      "D1,",
+      ",D1",
+      "D1,,D2",
+      "D9,-D",
+      "'D1, D2'",
+      "D1,{"n".repeat(65)}"[..],
+    ] {
+      expect run_command("recall {names} absent.txt") == failure(2, "name")
+    }
+
+    expect run_command("recall D1,D9 absent.txt") == failure(3, "unreadable")
+    expect run_command("recall D1,D9", input: after_dispatch(["return Ash L2 1"]))
+      == failure(4, "line 6: not-sent")
+    for names in ["D9", "D1,D9", "D9,D1", "D1,L1,D2"] {
+      expect run_command("recall {names} j.txt") == failure(5, "no-delivery")
+    }
+  })
+}
+
 test "a partial clean clears nothing, and a complete one clears only its bin" with scenarios {
   input = journal_of([
     "bin S1", "bin S2", "bin F1", "receive D1 S1 9", "receive D2 S2 9", "move S1 F1 9",
@@ -373,7 +471,7 @@ test "a partial clean clears nothing, and a complete one clears only its bin" wi
   })
 }
 
-const every_command: List<Text> = ["check", "forward a", "back a", "why a a"]
+const every_command: List<Text> = ["check", "forward a", "back a", "why a a", "recall a,B"]
 
 // Each line is bad anywhere after the declarations of a random mill, which has a bin "a".
 table Mistake | word: Str    | line: Str {

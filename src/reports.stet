@@ -1,19 +1,26 @@
 // Writes each command's output.
 part reports_proof
 
+import ./customers { Customer }
 import ./events { Event, Place }
 import ./journal { Journal }
 import ./lemmas
 import ./origins
 import ./syntax
 import ./tracing
-import ./weights { Total }
+import ./weights { Total, Weights }
 import ./wording {
   bin_lines, cause_line, chain_lines, delivery_lines, first_cause_line, is_ascending,
-  is_back_report, is_forward_report, is_report, left_in, lists, lot_lines, unknown_word, why_report,
+  is_back_report, is_forward_report, is_recall_report, is_report, left_in, lists, lot_lines,
+  unknown_word, why_report,
 }
 
-pub type Query = check | forward(delivery: Str) | back(lot: Str) | why(delivery: Str, lot: Str)
+pub type Query =
+  | check
+  | forward(delivery: Str)
+  | back(lot: Str)
+  | why(delivery: Str, lot: Str)
+  | recall(deliveries: List<Str>)  // These are as they were typed, with any repeats.
 
 // The query names something that the journal doesn't have.
 pub table Unknown | word: Str {
@@ -35,6 +42,7 @@ pub fn answer(journal: Journal, query: Query) -> Text {
     :forward(delivery) => forward(journal, delivery)
     :back(lot) => back(journal, lot)
     :why(delivery, lot) => why(journal, delivery, lot)
+    :recall(deliveries) => recall(journal, deliveries)
   }
 }
 
@@ -43,6 +51,7 @@ fn find_unknown(journal: Journal, query: Query) -> Unknown? {
 
   match query {
     :forward(delivery) | :why(delivery, _) if not journal.deliveries.has(delivery) => :delivery
+    :recall(deliveries) if deliveries.any(name => not journal.deliveries.has(name)) => :delivery
     :back(lot) | :why(_, lot) if not journal.lots.has(lot) => :lot
     else => none
   }
@@ -70,15 +79,19 @@ fn forward(journal: Journal, delivery: Str) -> Text {
     total_left += kg.left()
   }
 
-  spec before_bins = report
+  add_bins(edit report, bins)
+  report.add("total lots {lots.size} bins {bins.size} left {total_left}\n")
+  report
+}
+
+fn add_bins(edit report: Text, bins: [Row]) {
+  claim report == (old report).bytes + bin_lines(bins)
+
   for done, (bin, line) in bins {
-    invariant report == before_bins.bytes + bin_lines(bins[..done])
+    invariant report == (old report).bytes + bin_lines(bins[..done])
 
     report.add("bin {bin} line {line}\n")
   }
-
-  report.add("total lots {lots.size} bins {bins.size} left {total_left}\n")
-  report
 }
 
 // Returns the lots that any of the deliveries affects, and then the bins.
@@ -155,4 +168,43 @@ fn why(journal: Journal, delivery: Str, lot: Str) -> Text {
   }
 
   report
+}
+
+fn recall(journal: Journal, named: [Str]) -> Text {
+  claim is_recall_report(result, journal.events, named)
+
+  var deliveries = named.sorted()
+  deliveries.dedup()
+  (lots, bins) = affected_rows(journal.events, named)
+  to_call = customers.of_lots(journal, lots.map(((lot, _)) => lot))
+
+  var report = "", total = Weights()
+  for delivery in deliveries { report.add("delivery {delivery}\n") }
+  for (lot, line) in lots {
+    kg = journal.lots[lot]
+    report.add("lot {lot} line {line} {weights_text(kg)}\n")
+    total.add(kg)
+  }
+
+  add_bins(edit report, bins)
+  for customer in to_call { add_customer(edit report, journal, customer) }
+  report.add(
+    "total lots {lots.size} bins {bins.size} customers {to_call.size} {weights_text(total)}\n"
+  )
+  report
+}
+
+fn weights_text(kg: Weights) -> Text {
+  "packed {kg.packed} reworked {kg.reworked} destroyed {kg.destroyed} out {kg.out} stock {kg.stock()}"
+}
+
+fn add_customer(edit report: Text, journal: Journal, customer: Customer) {
+  report.add("customer {customer.name} lots {customer.lots.size} out {customer.out}\n")
+  for lot in customer.lots {
+    sent = journal.shipments[lot][customer.name]
+    first = syntax.time_text(journal.events[sent.first].text)
+    last = syntax.time_text(journal.events[sent.last].text)
+    report.add("sent {lot} first {first} last {last} ")
+    report.add("dispatched {sent.dispatched} returned {sent.returned} out {sent.out()}\n")
+  }
 }

@@ -58,6 +58,14 @@ pub fn tidy_text(line: [u8]) -> Text {
   leading_fields(line).join(" ").into_text() else panic("an event's fields are ASCII")
 }
 
+// Returns the TIME of a line that `parse_line` read as an event.
+pub fn time_text(line: [u8]) -> Str {
+  proved require malformed_word(fields_of(line)) is none
+  claim result == time_field(line)
+
+  leading_fields(line)[0].utf8() else panic("a TIME is ASCII")
+}
+
 fn leading_fields(line: [u8]) -> List<[u8]> {
   claim result == fields_of(line)[..min(fields_of(line).size, max_fields_needed)]
 

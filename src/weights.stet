@@ -40,6 +40,16 @@ pub fn Weights.pack(edit self, kg: Int) {
   @packed += kg
 }
 
+// Adds in another lot's weights, for a total.
+pub fn Weights.add(edit self, other: Weights) {
+  proved require @packed + other.packed < 1 << 127
+
+  @packed += other.packed
+  @reworked += other.reworked
+  @destroyed += other.destroyed
+  @out += other.out
+}
+
 // Returns whether the rework is allowed. These claims are P3.
 pub fn Weights.rework(edit self, kg: Int) -> Bool {
   require kg > 0

@@ -1,11 +1,12 @@
 // What each command prints, in SPEC.md's words, for claims to use. It calls nothing of the
 // program's, so that a slip in the code can't change what's claimed of it.
 import ./events { Event, Place }
-import ./grammar { fields_of }
+import ./grammar { fields_of, time_field }
 import ./reports { Query }
 import ./terms {
-  cause_before, chain_from, first_cause_before, is_packed, is_received, left_kg, packed_kg,
-  reworked_kg,
+  cause_before, chain_from, customer_out_kg, destroyed_kg, dispatched_kg, first_cause_before,
+  first_dispatch, is_packed, is_received, is_sent, last_dispatch, left_kg, out_kg, packed_kg,
+  returned_kg, stock_kg, reworked_kg,
 }
 
 // R7: the place's cause line at the journal's end, or none if the delivery doesn't affect it.
@@ -92,6 +93,122 @@ pub spec fn why_report(events: [Event], delivery: Str, lot: Str) -> [u8] {
   chain_lines(events, chain_from(events, delivery, cause))
 }
 
+// Whether the list has each of the names just once, in ascending byte order, and nothing else.
+pub spec fn lists_once(listed: [Str], names: [Str]) -> Bool {
+  (every i in 1..listed.size { listed[i - 1].bytes.less(listed[i].bytes) })
+    and every name: Str { listed.has(name) == names.has(name) }
+}
+
+pub spec fn named_lines(deliveries: [Str]) -> [u8] {
+  deliveries.flat_map(delivery => "delivery {delivery}\n".bytes)
+}
+
+pub spec fn weight_fields(
+  packed: Int,
+  reworked: Int,
+  destroyed: Int,
+  out: Int,
+  stock: Int,
+) -> [u8] {
+  "packed {packed} reworked {reworked} destroyed {destroyed} out {out} stock {stock}"
+}
+
+pub spec fn recalled_lot_line(events: [Event], lot: Str, line: Int) -> [u8] {
+  weights = weight_fields(
+    packed_kg(events, lot),
+    reworked_kg(events, lot),
+    destroyed_kg(events, lot),
+    out_kg(events, lot),
+    stock_kg(events, lot),
+  )
+  "lot {lot} line {line} ".bytes + weights + ['\n']
+}
+
+pub spec fn recalled_lot_lines(events: [Event], lots: [(Str, Int)]) -> [u8] {
+  lots.flat_map(((lot, line)) => recalled_lot_line(events, lot, line))
+}
+
+// Those of the lots that the customer was ever dispatched.
+pub spec fn sent_lots(events: [Event], lots: [Str], customer: Str) -> [Str] {
+  lots.filter(lot => is_sent(events, lot, customer))
+}
+
+// The customer's out, over these lots alone.
+pub spec fn out_with(events: [Event], lots: [Str], customer: Str) -> Int {
+  lots.sum(lot => customer_out_kg(events, lot, customer))
+}
+
+// The largest out comes first, and ties go by name.
+pub spec fn comes_before(events: [Event], lots: [Str], a: Str, b: Str) -> Bool {
+  (out_a, out_b) = (out_with(events, lots, a), out_with(events, lots, b))
+  out_a > out_b or (out_a == out_b and a.bytes.less(b.bytes))
+}
+
+// Whether these are exactly the customers who were ever dispatched one of the lots, in order.
+pub spec fn lists_customers(customers: [Str], events: [Event], lots: [Str]) -> Bool {
+  (every i in 1..customers.size { comes_before(events, lots, customers[i - 1], customers[i]) })
+    and every customer: Str {
+      customers.has(customer) == any lot in lots { is_sent(events, lot, customer) }
+    }
+}
+
+spec fn time_at(events: [Event], position: Int?) -> [u8] {
+  if position is some(at) and events.get(at) is some(event) { time_field(event.text) } else { [] }
+}
+
+pub spec fn sent_line(events: [Event], lot: Str, customer: Str) -> [u8] {
+  dispatched = dispatched_kg(events, lot, customer)
+  returned = returned_kg(events, lot, customer)
+  "sent {lot} first ".bytes
+    + time_at(events, first_dispatch(events, lot, customer))
+    + " last ".bytes
+    + time_at(events, last_dispatch(events, lot, customer))
+    + " dispatched {dispatched} returned {returned} out {dispatched - returned}\n".bytes
+}
+
+pub spec fn sent_lines(events: [Event], sent: [Str], customer: Str) -> [u8] {
+  sent.flat_map(lot => sent_line(events, lot, customer))
+}
+
+pub spec fn customer_entry(events: [Event], lots: [Str], customer: Str) -> [u8] {
+  sent = sent_lots(events, lots, customer)
+  "customer {customer} lots {sent.size} out {out_with(events, lots, customer)}\n".bytes
+    + sent_lines(events, sent, customer)
+}
+
+pub spec fn customer_lines(events: [Event], lots: [Str], customers: [Str]) -> [u8] {
+  customers.flat_map(customer => customer_entry(events, lots, customer))
+}
+
+pub spec fn recall_total_line(events: [Event], lots: [Str], bins: Int, customers: Int) -> [u8] {
+  weights = weight_fields(
+    lots.sum(lot => packed_kg(events, lot)),
+    lots.sum(lot => reworked_kg(events, lot)),
+    lots.sum(lot => destroyed_kg(events, lot)),
+    lots.sum(lot => out_kg(events, lot)),
+    lots.sum(lot => stock_kg(events, lot)),
+  )
+
+  "total lots {lots.size} bins {bins} customers {customers} ".bytes + weights + ['\n']
+}
+
+pub spec fn names_of(rows: [(Str, Int)]) -> [Str] { rows.map(((name, _)) => name) }
+
+pub spec fn is_recall_report(report: [u8], events: [Event], named: [Str]) -> Bool {
+  any deliveries: List<Str>, lots: List<(Str, Int)>, bins: List<(Str, Int)>, customers: List<Str> {
+    lists_once(deliveries, named)
+      and lists(lots, lot => first_cause_line(events, named, :lot(lot)))
+      and lists(bins, bin => first_cause_line(events, named, :bin(bin)))
+      and lists_customers(customers, events, names_of(lots))
+      and report
+        == named_lines(deliveries)
+          + recalled_lot_lines(events, lots)
+          + bin_lines(bins)
+          + customer_lines(events, names_of(lots), customers)
+          + recall_total_line(events, names_of(lots), bins.size, customers.size)
+  }
+}
+
 // The arguments that ask this query, without FILE.
 pub spec fn words_of(query: Query) -> [Str] {
   match query {
@@ -99,6 +216,7 @@ pub spec fn words_of(query: Query) -> [Str] {
     :forward(delivery) => ["forward", delivery]
     :back(lot) => ["back", lot]
     :why(delivery, lot) => ["why", delivery, lot]
+    :recall(deliveries) => ["recall", deliveries.join(",")]
   }
 }
 
@@ -106,6 +224,7 @@ pub spec fn words_of(query: Query) -> [Str] {
 pub spec fn unknown_word(events: [Event], query: Query) -> Str? {
   match query {
     :forward(delivery) | :why(delivery, _) if not is_received(events, delivery) => "no-delivery"
+    :recall(deliveries) if deliveries.any(name => not is_received(events, name)) => "no-delivery"
     :back(lot) | :why(_, lot) if not is_packed(events, lot) => "no-lot"
     else => none
   }
@@ -117,5 +236,6 @@ pub spec fn is_report(report: [u8], events: [Event], query: Query) -> Bool {
     :forward(delivery) => is_forward_report(report, events, delivery)
     :back(lot) => is_back_report(report, events, lot)
     :why(delivery, lot) => report == why_report(events, delivery, lot)
+    :recall(deliveries) => is_recall_report(report, events, deliveries)
   }
 }

@@ -44,7 +44,7 @@ wait $!
 
 printf '2024-03-01T08:00 %s\n' 'bin B' 'receive D B 1' 'pack B L 1' > mill
 cp mill original
-for command in check 'forward D' 'back L' 'why D L'; do
+for command in check 'forward D' 'back L' 'why D L' 'recall D'; do
   # A full device, a closed output, a pipe with no reader, and a file that's only open to read.
   for lost in '> /dev/full' '>&-' '>&4' '1< mill'; do
     expect 6 '' output sh -c "\"\$PROGRAM\" $command mill $lost"
