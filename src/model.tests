@@ -9,10 +9,11 @@ pub const names: List<Text> = ["0", "B", "a", "a.1"]
 data Cause { line: Int, chain: Text }
 
 // A dispatch or a return.
-data Trip { lot: Text, customer: Text, kg: Int }
+data Trip { lot: Text, customer: Text, kg: Int, time: Text }
 
 // The keys of `bins` and `lots` are (delivery, name).
 pub type Mill {
+  minutes_per_line: Int,
   pub readonly lines: List<Text> = [],
   pub readonly received: Set<Text> = Set(),
   pub readonly packed: Map<Text, Int> = Map(),
@@ -24,9 +25,9 @@ pub type Mill {
   lots: Map<(Text, Text), Cause> = Map(),
 }
 
-// Returns a mill after about `size` random events.
-pub fn random_mill(seed: u32, size: Int) -> Mill {
-  var mill = Mill {}, rng = random.new(seed)
+// Returns a mill after about `size` random events. By default they all have the same time.
+pub fn random_mill(seed: u32, size: Int, minutes_per_line: Int = 0) -> Mill {
+  var mill = Mill { minutes_per_line }, rng = random.new(seed)
   for bin in names { _ = mill.record("bin {bin}") }
   for _ in 0..size {
     first = names[rng.below(names.size)]
@@ -49,9 +50,15 @@ pub fn random_mill(seed: u32, size: Int) -> Mill {
   mill
 }
 
+// The time of the next line.
+fn Mill.now(self) -> Text {
+  minutes = @lines.size * @minutes_per_line
+  "2024-03-01T{(8 + minutes / 60).zero_pad(2)}:{(minutes % 60).zero_pad(2)}"
+}
+
 // Adds an event's line, and returns it as a chain of one.
 fn Mill.record(edit self, event: Str) -> Cause {
-  text = "2024-03-01T08:00 {event}"
+  text = "{@now()} {event}"
   @lines.push(text)
   Cause { line: @lines.size, chain: "{@lines.size} {text}\n" }
 }
@@ -80,13 +87,13 @@ fn Mill.rework(edit self, lot: Text, bin: Text, kg: Int) {
 }
 
 fn Mill.dispatch(edit self, lot: Text, customer: Text, kg: Int) {
+  @dispatches.push(Trip { lot, customer, kg, time: @now() })
   _ = @record("dispatch {lot} {customer} {kg}")
-  @dispatches.push(Trip { lot, customer, kg })
 }
 
 fn Mill.take_back(edit self, lot: Text, customer: Text, kg: Int) {
+  @returns.push(Trip { lot, customer, kg, time: @now() })
   _ = @record("return {customer} {lot} {kg}")
-  @returns.push(Trip { lot, customer, kg })
 }
 
 fn Mill.destroy(edit self, lot: Text, kg: Int) {
@@ -160,4 +167,58 @@ pub fn Mill.back(self, lot: Text) -> Text {
 
 pub fn Mill.why(self, delivery: Text, lot: Text) -> Text {
   @lots.get((delivery, lot))?.chain else "not affected\n"
+}
+
+pub fn Mill.recall(self, deliveries: [Text]) -> Text {
+  var report = "", lots = List<Text>(), bins = 0
+  for delivery in names {
+    if deliveries.has(delivery) { report += "delivery {delivery}\n" }
+  }
+
+  for lot in names {
+    line = smallest_line(@lots, deliveries, lot) else continue
+    report += "lot {lot} line {line} {@weights([lot])}\n"
+    lots.push(lot)
+  }
+
+  for bin in names {
+    line = smallest_line(@bins, deliveries, bin) else continue
+    report += "bin {bin} line {line}\n"
+    bins += 1
+  }
+
+  // The sort is stable, so ties stay in the order of `names`.
+  customers = names.filter_map(name => @customer_entry(name, lots)).sorted_by(((out, _)) => -out)
+  for (_, text) in customers { report += text }
+  report + "total lots {lots.size} bins {bins} customers {customers.size} {@weights(lots)}\n"
+}
+
+fn smallest_line(causes: Map<(Text, Text), Cause>, deliveries: [Text], name: Text) -> Int? {
+  deliveries.filter_map(delivery => causes.get((delivery, name))?.line).min()
+}
+
+fn Mill.weights(self, lots: [Text]) -> Text {
+  "packed {lots.sum(lot => @packed[lot])} "
+    + "reworked {lots.sum(lot => @reworked.get(lot) else 0)} "
+    + "destroyed {lots.sum(lot => @destroyed.get(lot) else 0)} "
+    + "out {lots.sum(lot => @out(lot))} stock {lots.sum(lot => @stock(lot))}"
+}
+
+// Returns the customer's out and their lines, or none if they were sent none of the lots.
+fn Mill.customer_entry(self, customer: Text, lots: [Text]) -> (Int, Text)? {
+  var sent = List<Text>(), out = 0
+  for lot in lots {
+    trips = trips_of(@dispatches, lot, customer)
+    if trips.is_empty() { continue }
+    dispatched = trips.sum(trip => trip.kg)
+    returned = trips_of(@returns, lot, customer).sum(trip => trip.kg)
+    times = "first {trips[0].time} last {trips[trips.size - 1].time}"
+    sent.push(
+      "sent {lot} {times} dispatched {dispatched} returned {returned} out {dispatched - returned}\n"
+    )
+    out += dispatched - returned
+  }
+
+  if sent.is_empty() { return none }
+  (out, "customer {customer} lots {sent.size} out {out}\n" + sent.join(""))
 }

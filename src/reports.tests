@@ -1,4 +1,4 @@
-import ./model { random_mill }
+import ./model { Mill, random_mill }
 
 // Journals range from a few events, where little is affected, to enough for long chains.
 type JournalSize = Int where 0 <= it <= 190
@@ -28,6 +28,73 @@ test "every report matches the plain model's" (seed: u32, size: JournalSize) {
     for lot, _ in mill.packed {
       expect ask(mill.lines, :why(delivery, lot)) == mill.why(delivery, lot)
     }
+  }
+}
+
+// Returns each of the mill's deliveries, each pair of them with repeats, and all of them.
+fn delivery_lists(mill: Mill) -> List<List<Text>> {
+  var all = List<List<Text>>()
+  for first in mill.received {
+    all.push([first])
+    for second in mill.received { all.push([first, second]) }
+  }
+
+  if not mill.received.is_empty() { all.push(mill.received.keys()) }
+  all
+}
+
+fn ask_recall(lines: [Text], deliveries: [Text]) -> Text {
+  ask(lines, :recall(deliveries.map(name => name[..])))
+}
+
+// Returns the fields of a report's lines of one kind, such as "customer".
+fn rows_of(report: Str, kind: Str) -> List<List<Str>> {
+  report.lines().map(line => line.split(' ').list()).filter(fields => fields[0] == kind)
+}
+
+// Returns the weight that follows a word, such as "out", in a row.
+fn kg_of(row: [Str], word: Str) -> Int {
+  position = row.find(word) else panic("no such word")
+  row[position + 1].to_int() else panic("not a weight")
+}
+
+test "recall matches the plain model's" (seed: u32, size: JournalSize) {
+  mill = random_mill(seed, size, minutes_per_line: 1)
+  for deliveries in delivery_lists(mill) {
+    expect ask_recall(mill.lines, deliveries) == mill.recall(deliveries)
+  }
+}
+
+test "P7: every kilogram is accounted for" (seed: u32, size: JournalSize) {
+  mill = random_mill(seed, size)
+  if mill.received.is_empty() { return }
+  report = ask_recall(mill.lines, mill.received.keys())
+  total = rows_of(report, "total")[0]
+  for row in rows_of(report, "lot") + [total] {
+    parts = ["reworked", "destroyed", "out", "stock"].map(word => kg_of(row, word))
+    expect parts.all(kg => kg >= 0) and parts.sum() == kg_of(row, "packed")
+  }
+
+  for kind in ["customer", "sent"] {
+    outs = rows_of(report, kind).map(row => kg_of(row, "out"))
+    expect outs.all(kg => kg >= 0) and outs.sum() == kg_of(total, "out")
+  }
+}
+
+test "P8: recall lists what forward does, and whoever was sent it" (seed: u32, size: JournalSize) {
+  mill = random_mill(seed, size)
+  for deliveries in delivery_lists(mill) {
+    report = ask_recall(mill.lines, deliveries)
+    forwards = deliveries.map(delivery => ask(mill.lines, :forward(delivery))).join("")
+    for kind in ["lot", "bin"] {
+      expect rows_of(report, kind).map(row => copy row[1]) == listed(forwards, kind).keys().sorted()
+    }
+
+    lots = listed(report, "lot")
+    text = mill.lines.join("\n")
+    sent_to =
+      model.names.filter(name => lots.any((lot, _) => text.contains(" dispatch {lot} {name} ")))
+    expect rows_of(report, "customer").map(row => copy row[1]).sorted() == sent_to
   }
 }
 
@@ -97,6 +164,7 @@ test "a damaged journal is answered or refused, and never causes a panic" (
 
   for delivery in damaged.deliveries {
     _ = answer(damaged, :forward(delivery))
+    _ = answer(damaged, :recall([delivery]))
     for lot, _ in damaged.lots {
       _ = answer(damaged, :back(lot))
       _ = answer(damaged, :why(delivery, lot))

@@ -34,6 +34,13 @@ expect $((count + 2)) "total deliveries $count" back "L$count" chain
 expect $((2 * count)) "$((4 * count - 1)) $now pack B$count L$count 1000000000" \
   why D1 "L$count" chain
 
+# A pass for each of these deliveries would run out of time. The list is also longer than a path.
+named=$((count < 10000 ? count : 10000))
+weights="packed $((count * 1000000000)) reworked $((count - 1)) destroyed 0 out 0"
+expect $((named + 2 * count + 1)) \
+  "total lots $count bins $count customers 0 $weights stock $((count * 999999999 + 1))" \
+  recall "$(seq -s , -f D%.0f $named)" chain
+
 # A pipe hands the journal over in many pieces, and none of them may be lost.
 "$PROGRAM" forward D1 chain > from_file
 cat chain | "$PROGRAM" forward D1 | cmp - from_file
@@ -51,6 +58,24 @@ awk -v count="$count" -v now=$now 'BEGIN {
 }' > fan
 expect 4 "total lots 1 bins 1 left $count" forward D1 fan
 expect $((count + 2)) "total deliveries $count" back L fan
+
+# One lot goes to every customer, and one customer takes every lot and returns it.
+awk -v count="$count" -v now=$now 'BEGIN {
+  print now, "bin B"
+  print now, "receive D B 1"
+  for (i = 1; i <= count; i++) {
+    print now, "pack B L 1000000000"
+    print now, "dispatch L C" i, "1000000000"
+    print now, "pack B L" i, 3
+    print now, "dispatch L" i, "C 3"
+    print now, "return C L" i, 3
+    print now, "destroy L" i, 1
+  }
+}' > customers
+sent=$((count * 1000000000))
+weights="packed $((sent + 3 * count)) reworked 0 destroyed $count out $sent stock $((2 * count))"
+expect $((4 * count + 5)) "total lots $((count + 1)) bins 1 customers $((count + 1)) $weights" \
+  recall D customers
 
 # A line may have any length.
 {
