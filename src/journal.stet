@@ -1,13 +1,13 @@
 // Reads a whole journal, and makes the checks of R10 that depend on earlier lines.
-import ./events { Action, Event }
+import ./events { Event }
 import ./grammar { are_events_of, is_as_written, lines_of, time_field }
-import ./shipments { Shipment }
-import ./syntax { Entry, Malformed }
+import ./outs
+import ./shipments { Shipment, is_shipment_of }
+import ./syntax { Entry }
 import ./weights { Weights }
 import ./terms {
-  customer_out_kg, destroyed_kg, dispatched_kg, first_dispatch, is_declared, is_in_line_order,
-  is_packed, is_received, last_dispatch, out_kg, packed_kg, returned_kg, reworked_kg, stock_kg,
-  takes_stock,
+  customer_out_kg, destroyed_kg, is_declared, is_in_line_order, is_packed, is_received, out_change,
+  out_kg, packed_kg, reworked_kg, stock_kg, takes_stock,
 }
 import ./validity { conflict_word, is_bad_line }
 
@@ -44,11 +44,7 @@ pub type Journal {
 
   // `shipments` has exactly what was dispatched, with each customer's own sums.
   claim every lot: Str, customer: Str {
-    shipment = @shipments.get(lot)?.get(customer)
-    shipment?.first == first_dispatch(@events, lot, customer)
-      and shipment?.last == last_dispatch(@events, lot, customer)
-      and (shipment?.dispatched else 0) == dispatched_kg(@events, lot, customer)
-      and (shipment?.returned else 0) == returned_kg(@events, lot, customer)
+    is_shipment_of(@shipments.get(lot)?.get(customer), @events, lot, customer)
   }
 
   // R8: no event takes more than its lot's stock just before it.
@@ -170,6 +166,7 @@ fn Journal.add(edit self, line: Int, text: [u8], entry: Entry) {
       edit customers = @shipments.get(lot) else fail Conflict.not_sent
       edit shipment = customers.get(customer) else fail Conflict.not_sent
       if not shipment.take_back(kg) { fail Conflict.too_much }
+      proof outs.none_exceeds_lot(@events, lot, customer)
       lot_weights.take_back(kg)
     }
     :destroy(lot, kg) => {
@@ -178,8 +175,21 @@ fn Journal.add(edit self, line: Int, text: [u8], entry: Entry) {
     }
   }
 
+  prove every lot: Str {
+    (@lots.get(lot)?.out else 0) == out_kg(@events, lot) + out_change(entry.action, lot)
+  }
+
+  event = Event { line, text, action: entry.action }
+  prove every lot: Str, customer: Str {
+    is_shipment_of(@shipments.get(lot)?.get(customer), @events + [event], lot, customer)
+  } by {
+    spec before = (old @shipments).get(lot)?.get(customer)
+    spec after = @shipments.get(lot)?.get(customer)
+    shipments.step_keeps_up(before, after, @events, event, lot, customer)
+  }
+
   @latest_time = entry.time
-  @events.push(Event { line, text, action: entry.action })
+  @events.push(event)
 }
 
 fn Journal.check_declared(self, bin: Str) {

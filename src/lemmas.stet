@@ -1,8 +1,8 @@
 // Shows that a place has a cause (R7) exactly when some chain of events reaches it (P1).
 import ./events { Event, Place }
 import ./terms {
-  Chain, cause_before, chain_from, follows, is_chain, is_chain_to_lot, is_packed, puts_into,
-  reaches, receives, stays_in, takes_from,
+  Chain, cause_before, chain_from, cleans_out, first_cause_before, follows, is_chain,
+  is_chain_to_lot, is_packed, puts_into, reaches, receives, receives_any, stays_in, takes_from,
 }
 
 // Whether the event at `position` puts some of the delivery somewhere.
@@ -82,9 +82,87 @@ pub proof fn lot_has_cause_if_chained(events: [Event], delivery: Str, lot: Str) 
 }
 
 // Only a pack can affect a lot, so each lot in a recall has weights to report.
-pub proof fn affected_lot_is_packed(events: [Event], delivery: Str, lot: Str, end: Int) {
+pub proof fn affected_lot_is_packed(events: [Event], deliveries: [Str], lot: Str, end: Int) {
   decreases end
-  claim if cause_before(events, delivery, :lot(lot), end) is not none { is_packed(events, lot) }
+  claim if first_cause_before(events, deliveries, :lot(lot), end) is not none {
+    is_packed(events, lot)
+  }
 
-  if end > 0 { affected_lot_is_packed(events, delivery, lot, end - 1) }
+  if 0 < end <= events.size {
+    first_cause_steps(events, deliveries, :lot(lot), end - 1)
+    affected_lot_is_packed(events, deliveries, lot, end - 1)
+  }
+}
+
+// R12: the first cause is one of the deliveries' own, and none of theirs is earlier.
+pub proof fn first_cause_is_least(events: [Event], deliveries: [Str], place: Place, end: Int) {
+  decreases deliveries.size
+
+  spec first = first_cause_before(events, deliveries, place, end)
+  claim if first is some(cause) {
+    any delivery in deliveries { cause_before(events, delivery, place, end) == cause }
+  }
+
+  claim every delivery in deliveries {
+    if cause_before(events, delivery, place, end) is some(own) {
+      first is some(cause) and cause <= own
+    }
+  }
+
+  if deliveries.size > 0 {
+    first_cause_is_least(events, deliveries[..deliveries.size - 1], place, end)
+  }
+}
+
+// An event changes the first cause as R7 would if the deliveries were all one.
+pub proof fn first_cause_steps(events: [Event], deliveries: [Str], place: Place, position: Int) {
+  require 0 <= position < events.size
+  decreases deliveries.size
+
+  spec action = events[position].action
+  spec before = first_cause_before(events, deliveries, place, position)
+  spec is_from_affected = takes_from(action) is some(source)
+    and first_cause_before(events, deliveries, source, position) is not none
+  spec is_reached =
+    puts_into(action) == place and (receives_any(action, deliveries) or is_from_affected)
+  spec after = first_cause_before(events, deliveries, place, position + 1)
+  claim (after is not none)
+    == (not cleans_out(action, place) and (before is not none or is_reached))
+  claim if after is some(cause) { cause == (before else position) }
+
+  if deliveries.size > 0 {
+    first_cause_steps(events, deliveries[..deliveries.size - 1], place, position)
+  }
+}
+
+pub proof fn first_cause_of_one(events: [Event], delivery: Str, place: Place, end: Int) {
+  claim first_cause_before(events, [delivery], place, end)
+    == cause_before(events, delivery, place, end)
+}
+
+pub proof fn has_first_cause_if_reached(events: [Event], deliveries: [Str], place: Place) {
+  claim (first_cause_before(events, deliveries, place, events.size) is not none)
+    == any delivery in deliveries {
+      any chain: Chain {
+        reaches(events, delivery, chain.positions, place, events.size)
+      }
+    }
+
+  first_cause_is_least(events, deliveries, place, events.size)
+  prove every delivery in deliveries {
+    (cause_before(events, delivery, place, events.size) is not none) == any chain: Chain {
+      reaches(events, delivery, chain.positions, place, events.size)
+    }
+  } by {
+    has_cause_if_reached(events, delivery, place)
+  }
+}
+
+pub proof fn lot_has_first_cause_if_chained(events: [Event], deliveries: [Str], lot: Str) {
+  claim (first_cause_before(events, deliveries, :lot(lot), events.size) is not none)
+    == any delivery in deliveries {
+      any chain: Chain { is_chain_to_lot(events, delivery, chain.positions, lot) }
+    }
+
+  has_first_cause_if_reached(events, deliveries, :lot(lot))
 }

@@ -41,7 +41,7 @@ const unknown_exit_code = 5
 fn parse_query(args: [Setting]) -> (Query, [Setting]) {
   // The query is the one that was typed, and at most FILE follows it.
   claim if succeeds {
-    args.map(arg => arg[..]) == words_of(result.0) + result.1.map(arg => arg[..])
+    args.map(arg => arg[..].bytes) == words_of(result.0) + result.1.map(arg => arg[..].bytes)
       and result.1.size <= 1
   }
 
@@ -50,12 +50,23 @@ fn parse_query(args: [Setting]) -> (Query, [Setting]) {
     ["forward", _] | ["forward", _, _] => (:forward(read_name(args[1])), args[2..])
     ["back", _] | ["back", _, _] => (:back(read_name(args[1])), args[2..])
     ["why", _, _] | ["why", _, _, _] => (:why(read_name(args[1]), read_name(args[2])), args[3..])
-    ["recall", _] | ["recall", _, _] => (:recall(args[1].split(',').map(read_name)), args[2..])
+    ["recall", _] | ["recall", _, _] => (:recall(read_names(args[1])), args[2..])
     else => fail Failure.usage
   }
 }
 
 fn read_name(argument: Str) -> Str { syntax.parse_name(argument) else fail Failure.name }
+
+fn read_names(argument: Str) -> List<Str> {
+  claim if succeeds {
+    result == argument.parts(',') and result.join(",") == argument
+  }
+
+  names = argument.split(',').list().map(read_name)
+  prove names == argument.parts(',')
+  proof parts_rejoin(argument, argument.parts(','), ",")
+  names
+}
 
 fn read_journal(path: Setting?) -> List<u8> {
   // Part of a journal can be a good journal too, and its answer would leave lots out. So a file

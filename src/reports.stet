@@ -7,12 +7,14 @@ import ./journal { Journal }
 import ./lemmas
 import ./origins
 import ./syntax
+import ./terms { destroyed_kg, is_sent, out_kg, packed_kg, reworked_kg, stock_kg }
 import ./tracing
 import ./weights { Total, Weights }
 import ./wording {
-  bin_lines, cause_line, chain_lines, delivery_lines, first_cause_line, is_ascending,
-  is_back_report, is_forward_report, is_recall_report, is_report, left_in, lists, lot_lines,
-  unknown_word, why_report,
+  bin_lines, cause_line, chain_lines, customer_lines, delivery_lines, first_cause_line,
+  is_ascending, is_back_report, is_forward_report, is_recall_report, is_report, left_in, lists,
+  lists_customers, lists_once, lot_lines, named_lines, names_of, out_with, recall_total_line,
+  recalled_lot_lines, sent_line, sent_lines, sent_lots, unknown_word, weight_fields, why_report,
 }
 
 pub type Query =
@@ -64,6 +66,15 @@ fn forward(journal: Journal, delivery: Str) -> Text {
   claim is_forward_report(result, journal.events, delivery)
 
   (lots, bins) = affected_rows(journal.events, [delivery])
+  prove every place: Place {
+    first_cause_line(journal.events, [delivery], place)
+      == cause_line(journal.events, delivery, place)
+  } by {
+    lemmas.first_cause_of_one(journal.events, delivery, place, journal.events.size)
+  }
+
+  prove lists(lots, lot => cause_line(journal.events, delivery, :lot(lot)))
+  prove lists(bins, bin => cause_line(journal.events, delivery, :bin(bin)))
   var report = "delivery {delivery}\n", total_left: Total = 0
   for done, (lot, line) in lots {
     invariant report == "delivery {delivery}\n".bytes + lot_lines(journal.events, lots[..done])
@@ -73,7 +84,7 @@ fn forward(journal: Journal, delivery: Str) -> Text {
     invariant 0 <= total_left <= done * (1 << 78)
 
     // The lot has weights, so looking them up is safe.
-    proof lemmas.affected_lot_is_packed(journal.events, delivery, lot, journal.events.size)
+    proof lemmas.affected_lot_is_packed(journal.events, [delivery], lot, journal.events.size)
     kg = journal.lots[lot]
     report.add("lot {lot} line {line} packed {kg.packed} reworked {kg.reworked} left {kg.left()}\n")
     total_left += kg.left()
@@ -173,38 +184,124 @@ fn why(journal: Journal, delivery: Str, lot: Str) -> Text {
 fn recall(journal: Journal, named: [Str]) -> Text {
   claim is_recall_report(result, journal.events, named)
 
-  var deliveries = named.sorted()
-  deliveries.dedup()
   (lots, bins) = affected_rows(journal.events, named)
-  to_call = customers.of_lots(journal, lots.map(((lot, _)) => lot))
 
-  var report = "", total = Weights()
-  for delivery in deliveries { report.add("delivery {delivery}\n") }
-  for (lot, line) in lots {
-    kg = journal.lots[lot]
-    report.add("lot {lot} line {line} {weights_text(kg)}\n")
-    total.add(kg)
+  // Each lot has weights, so looking them up is safe.
+  prove every (lot, _) in lots { journal.lots.has(lot) } by {
+    lemmas.affected_lot_is_packed(journal.events, named, lot, journal.events.size)
   }
 
+  lot_names = lots.map(((lot, _)) => lot)
+  prove lot_names == names_of(lots)
+  to_call = customers.of_lots(journal, lot_names)
+  deliveries = sorted_once(named)
+
+  var report = ""
+  add_deliveries(edit report, deliveries)
+  add_lots(edit report, journal, lots)
   add_bins(edit report, bins)
-  for customer in to_call { add_customer(edit report, journal, customer) }
-  report.add(
-    "total lots {lots.size} bins {bins.size} customers {to_call.size} {weights_text(total)}\n"
+  add_customers(edit report, journal, to_call, proof_only(lot_names))
+  report.add(recall_total(journal, lot_names, bins.size, to_call.size))
+  proof is_recall_of(
+    report,
+    journal.events,
+    named,
+    deliveries,
+    lots,
+    bins,
+    to_call.map(customer => customer.name),
   )
   report
 }
 
+fn sorted_once(names: [Str]) -> List<Str> {
+  from names
+
+  claim lists_once(result, names)
+
+  var sorted = names.sorted()
+  sorted.dedup()
+  sorted
+}
+
+fn add_deliveries(edit report: Text, deliveries: [Str]) {
+  claim report == (old report).bytes + named_lines(deliveries)
+
+  for delivery in deliveries { report.add("delivery {delivery}\n") }
+}
+
+fn add_lots(edit report: Text, journal: Journal, lots: [Row]) {
+  proved require every (lot, _) in lots { journal.lots.has(lot) }
+  claim report == (old report).bytes + recalled_lot_lines(journal.events, lots)
+
+  for done, (lot, line) in lots {
+    invariant report == (old report).bytes + recalled_lot_lines(journal.events, lots[..done])
+
+    report.add("lot {lot} line {line} {weights_text(journal.lots[lot])}\n")
+  }
+}
+
 fn weights_text(kg: Weights) -> Text {
+  claim result == weight_fields(kg.packed, kg.reworked, kg.destroyed, kg.out, kg.stock())
+
   "packed {kg.packed} reworked {kg.reworked} destroyed {kg.destroyed} out {kg.out} stock {kg.stock()}"
 }
 
-fn add_customer(edit report: Text, journal: Journal, customer: Customer) {
-  report.add("customer {customer.name} lots {customer.lots.size} out {customer.out}\n")
-  for lot in customer.lots {
-    sent = journal.shipments[lot][customer.name]
-    first = syntax.time_text(journal.events[sent.first].text)
-    last = syntax.time_text(journal.events[sent.last].text)
-    report.add("sent {lot} first {first} last {last} ")
-    report.add("dispatched {sent.dispatched} returned {sent.returned} out {sent.out()}\n")
+fn add_customers(
+  edit report: Text,
+  journal: Journal,
+  to_call: [Customer],
+  lots: ProofOnly<List<Str>>,
+) {
+  proved require every customer in to_call {
+    customer.lots == sent_lots(journal.events, lots, customer.name)
+      and customer.out == out_with(journal.events, lots, customer.name)
   }
+
+  spec names = to_call.map(customer => customer.name)
+  claim report == (old report).bytes + customer_lines(journal.events, lots, names)
+
+  for done, customer in to_call {
+    invariant report == (old report).bytes + customer_lines(journal.events, lots, names[..done])
+
+    report.add("customer {customer.name} lots {customer.lots.size} out {customer.out}\n")
+    spec before = report
+    for sent, lot in customer.lots {
+      invariant report
+        == before.bytes + sent_lines(journal.events, customer.lots[..sent], customer.name)
+
+      report.add(sent_text(journal, lot, customer.name))
+    }
+  }
+}
+
+fn sent_text(journal: Journal, lot: Str, customer: Str) -> Text {
+  proved require is_sent(journal.events, lot, customer)
+  claim result == sent_line(journal.events, lot, customer)
+
+  sent = journal.shipments[lot][customer]
+  first = syntax.time_text(journal.events[sent.first].text)
+  last = syntax.time_text(journal.events[sent.last].text)
+  "sent {lot} first {first} last {last} dispatched {sent.dispatched} returned {sent.returned} out {sent.out()}\n"
+}
+
+fn recall_total(journal: Journal, lots: [Str], bin_count: Size, customer_count: Size) -> Text {
+  proved require every lot in lots { journal.lots.has(lot) }
+  claim result == recall_total_line(journal.events, lots, bin_count, customer_count)
+
+  var total = Weights()
+  for done, lot in lots {
+    invariant total.packed == lots[..done].sum(name => packed_kg(journal.events, name))
+    invariant total.reworked == lots[..done].sum(name => reworked_kg(journal.events, name))
+    invariant total.destroyed == lots[..done].sum(name => destroyed_kg(journal.events, name))
+    invariant total.out == lots[..done].sum(name => out_kg(journal.events, name))
+    invariant total.stock() == lots[..done].sum(name => stock_kg(journal.events, name))
+
+    // As in `forward`, the total can't overflow.
+    invariant total.packed <= done * (1 << 78)
+
+    total.add(journal.lots[lot])
+  }
+
+  "total lots {lots.size} bins {bin_count} customers {customer_count} {weights_text(total)}\n"
 }

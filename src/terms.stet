@@ -190,11 +190,15 @@ pub spec fn customer_out_kg(events: [Event], lot: Str, customer: Str) -> Int {
 
 // R8: a lot's out, over all of its customers.
 pub spec fn out_kg(events: [Event], lot: Str) -> Int {
-  events.sum(event => match event.action {
+  events.sum(event => out_change(event.action, lot))
+}
+
+pub spec fn out_change(action: Action, lot: Str) -> Int {
+  match action {
     :dispatch(name, _, kg) if name == lot => kg
     :take_back(_, name, kg) if name == lot => -kg
     else => 0
-  })
+  }
 }
 
 pub spec fn stock_kg(events: [Event], lot: Str) -> Int {

@@ -62,6 +62,8 @@ pub fn affected_by(events: [Event], deliveries: [Str]) -> Affected {
     result.has(:lot(lot)) == any delivery in deliveries {
       any chain: Chain { is_chain_to_lot(events, delivery, chain.positions, lot) }
     }
+  } by {
+    lemmas.lot_has_first_cause_if_chained(events, deliveries, lot)
   }
 
   // So is a bin, if it has had no complete cleanout since the chain's last event.
@@ -71,6 +73,8 @@ pub fn affected_by(events: [Event], deliveries: [Str]) -> Affected {
         reaches(events, delivery, chain.positions, :bin(bin), events.size)
       }
     }
+  } by {
+    lemmas.has_first_cause_if_reached(events, deliveries, :bin(bin))
   }
 
   claim has_causes(result, events, deliveries, events.size)
@@ -81,6 +85,11 @@ pub fn affected_by(events: [Event], deliveries: [Str]) -> Affected {
     invariant has_causes(affected, events, deliveries, position)
 
     step(edit affected, suspects, event.action, position)
+    prove every place: Place {
+      affected.get(place) == first_cause_before(events, deliveries, place, position + 1)
+    } by {
+      lemmas.first_cause_steps(events, deliveries, place, position)
+    }
   }
 
   affected

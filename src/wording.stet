@@ -6,7 +6,7 @@ import ./reports { Query }
 import ./terms {
   cause_before, chain_from, customer_out_kg, destroyed_kg, dispatched_kg, first_cause_before,
   first_dispatch, is_packed, is_received, is_sent, last_dispatch, left_kg, out_kg, packed_kg,
-  returned_kg, stock_kg, reworked_kg,
+  returned_kg, reworked_kg, stock_kg,
 }
 
 // R7: the place's cause line at the journal's end, or none if the delivery doesn't affect it.
@@ -210,7 +210,7 @@ pub spec fn is_recall_report(report: [u8], events: [Event], named: [Str]) -> Boo
 }
 
 // The arguments that ask this query, without FILE.
-pub spec fn words_of(query: Query) -> [Str] {
+pub spec fn words_of(query: Query) -> [List<u8>] {
   match query {
     :check => ["check"]
     :forward(delivery) => ["forward", delivery]
