@@ -1,9 +1,17 @@
 // What a quality manager relies on, stated of the printed reports and of edited journals. Nothing
 // calls these lemmas. They check that the rules, as src/wording.stet words them, do no harm.
 import ./events { Event, Place }
+import ./journal { Journal }
 import ./lemmas
-import ./terms { cause_before, is_chain_to_lot, takes_from }
-import ./wording { bin_lines, cause_line, is_forward_report, lists, lot_lines, total_line }
+import ./outs
+import ./terms {
+  cause_before, customer_out_kg, destroyed_kg, is_chain_to_lot, is_in_line_order, is_sent, out_kg,
+  packed_kg, reworked_kg, stock_kg, takes_from,
+}
+import ./wording {
+  bin_lines, cause_line, comes_before, first_cause_line, is_forward_report, lists, lists_customers,
+  lot_lines, names_of, out_with, total_line,
+}
 
 // If any chain of events links a lot to the delivery, forward's text has a line for that lot.
 pub proof fn no_lot_is_left_out(
@@ -73,4 +81,109 @@ proof fn stays_affected(events: [Event], clean: Int, delivery: Str, place: Place
       stays_affected(events, clean, delivery, source, end - 1)
     }
   }
+}
+
+// P7: after every line, no stock or out is negative, and the lot's weights make up its packed.
+pub proof fn every_kg_is_accounted_for(journal: Journal, end: Int, lot: Str, customer: Str) {
+  require 0 <= end <= journal.events.size
+
+  spec events = journal.events[..end]
+  claim stock_kg(events, lot) >= 0 and out_kg(events, lot) >= 0
+  claim 0 <= customer_out_kg(events, lot, customer) <= out_kg(events, lot)
+  claim packed_kg(events, lot)
+    == reworked_kg(events, lot)
+      + destroyed_kg(events, lot)
+      + out_kg(events, lot)
+      + stock_kg(events, lot)
+
+  outs.none_exceeds_lot(events, lot, customer)
+}
+
+// P7: the outs on a recall's customer lines add up to the one on its total line.
+pub proof fn customers_outs_add_up(journal: Journal, lots: [Str], customers: [Str]) {
+  require lists_customers(customers, journal.events, lots)
+
+  spec events = journal.events
+  claim customers.sum(name => out_with(events, lots, name)) == lots.sum(lot => out_kg(events, lot))
+
+  no_customer_comes_twice(events, lots, customers)
+  prove every lot in lots {
+    out_kg(events, lot) == customers.sum(name => customer_out_kg(events, lot, name))
+  } by {
+    prove every position, event in events {
+      if outs.customer_of(event.action, lot) is some(name) { is_sent(events, lot, name) }
+    } by {
+      return_follows_dispatch(journal, position, lot)
+    }
+
+    outs.add_up(events, lot, customers)
+  }
+
+  sum_by_rows_or_columns(
+    customers,
+    lots,
+    (name, lot) => customer_out_kg(events, lot, name),
+    name => out_with(events, lots, name),
+    lot => out_kg(events, lot),
+  )
+}
+
+proof fn return_follows_dispatch(journal: Journal, position: Int, lot: Str) {
+  require 0 <= position < journal.events.size
+  claim if outs.customer_of(journal.events[position].action, lot) is some(name) {
+    is_sent(journal.events, lot, name)
+  }
+}
+
+pub proof fn no_customer_comes_twice(events: [Event], lots: [Str], customers: [Str]) {
+  require lists_customers(customers, events, lots)
+  claim customers.all_distinct(name => name)
+
+  prove every j in 0..customers.size {
+    every i in 0..j { comes_before(events, lots, customers[i], customers[j]) }
+  }
+}
+
+// P8 and R12: recall has a line for a lot or a bin exactly when one of the deliveries' forwards
+// does, and its cause line is the smallest of theirs.
+pub proof fn recall_agrees_with_forward(events: [Event], deliveries: [Str], place: Place) {
+  require is_in_line_order(events)
+
+  spec recalled = first_cause_line(events, deliveries, place)
+  claim if recalled is not none {
+    any delivery in deliveries { cause_line(events, delivery, place) == recalled }
+  }
+
+  claim every delivery in deliveries {
+    if cause_line(events, delivery, place) is some(own) { recalled is some(line) and line <= own }
+  }
+
+  lemmas.first_cause_is_least(events, deliveries, place, events.size)
+  prove every j in 0..events.size {
+    every i in 0..j { events[i].line < events[j].line }
+  }
+}
+
+// If any chain links a lot to one of the deliveries, recall lists whoever was dispatched that lot,
+// whenever that was and whatever came back.
+pub proof fn no_customer_is_left_out(
+  events: [Event],
+  deliveries: [Str],
+  lots: [(Str, Int)],
+  customers: [Str],
+  delivery: Str,
+  chain: List<Int>,
+  lot: Str,
+) {
+  require lists(lots, name => first_cause_line(events, deliveries, :lot(name)))
+  require lists_customers(customers, events, names_of(lots))
+  require deliveries.has(delivery), is_chain_to_lot(events, delivery, chain, lot)
+  claim every event in events {
+    if event.action is :dispatch(sent, customer, _) and sent == lot { customers.has(customer) }
+  }
+
+  lemmas.lot_has_cause_if_chained(events, delivery, lot)
+  lemmas.first_cause_is_least(events, deliveries, :lot(lot), events.size)
+  prove first_cause_line(events, deliveries, :lot(lot)) is not none
+  prove names_of(lots).has(lot)
 }
