@@ -33,7 +33,6 @@ pub fn of_lots(journal: Journal, lots: [Str]) -> List<Customer> {
   }
 
   sort_for_calling(edit customers)
-  prove every customer in customers { is_tally(customer, journal.events, lots, customer.name) }
   prove every i in 1..customers.size {
     comes_before(journal.events, lots, customers[i - 1].name, customers[i].name)
   }

@@ -148,7 +148,6 @@ pub proof fn has_first_cause_if_reached(events: [Event], deliveries: [Str], plac
       }
     }
 
-  first_cause_is_least(events, deliveries, place, events.size)
   prove every delivery in deliveries {
     (cause_before(events, delivery, place, events.size) is not none) == any chain: Chain {
       reaches(events, delivery, chain.positions, place, events.size)

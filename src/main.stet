@@ -62,10 +62,7 @@ fn read_names(argument: Str) -> List<Str> {
     result == argument.parts(',') and result.join(",") == argument
   }
 
-  names = argument.split(',').list().map(read_name)
-  prove names == argument.parts(',')
-  proof parts_rejoin(argument, argument.parts(','), ",")
-  names
+  argument.split(',').list().map(read_name)
 }
 
 fn read_journal(path: Setting?) -> List<u8> {

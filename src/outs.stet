@@ -25,26 +25,11 @@ pub proof fn add_up(events: [Event], lot: Str, customers: [Str]) {
   if events.last() is some(event) {
     spec earlier = events[..events.size - 1]
     add_up(earlier, lot, customers)
-    prove every name: Str {
-      customer_out_kg(events, lot, name)
-        == customer_out_kg(earlier, lot, name)
-          + if customer_of(event.action, lot) == name {
-            out_kg(events, lot) - out_kg(earlier, lot)
-          } else {
-            0
-          }
-    }
 
     if customer_of(event.action, lot) is some(customer) and customers.find(customer) is some(at) {
       sum_differs_at(
         customers,
         at,
-        name => customer_out_kg(events, lot, name),
-        name => customer_out_kg(earlier, lot, name),
-      )
-    } else {
-      sum_same(
-        customers,
         name => customer_out_kg(events, lot, name),
         name => customer_out_kg(earlier, lot, name),
       )

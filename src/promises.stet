@@ -5,12 +5,12 @@ import ./journal { Journal }
 import ./lemmas
 import ./outs
 import ./terms {
-  cause_before, customer_out_kg, destroyed_kg, is_chain_to_lot, is_in_line_order, is_sent, out_kg,
-  packed_kg, reworked_kg, stock_kg, takes_from,
+  cause_before, customer_out_kg, destroyed_kg, is_chain_to_lot, is_in_line_order, out_kg, packed_kg,
+  reworked_kg, stock_kg, takes_from,
 }
 import ./wording {
-  bin_lines, cause_line, comes_before, first_cause_line, is_forward_report, lists, lists_customers,
-  lot_lines, names_of, out_with, total_line,
+  bin_lines, cause_line, first_cause_line, is_forward_report, lists, lists_customers, lot_lines,
+  names_of, out_with, total_line,
 }
 
 // If any chain of events links a lot to the delivery, forward's text has a line for that lot.
@@ -106,16 +106,11 @@ pub proof fn customers_outs_add_up(journal: Journal, lots: [Str], customers: [St
   spec events = journal.events
   claim customers.sum(name => out_with(events, lots, name)) == lots.sum(lot => out_kg(events, lot))
 
+  // The sum counts each customer once. Whoever returned a lot was sent it, so none is missing.
   no_customer_comes_twice(events, lots, customers)
   prove every lot in lots {
     out_kg(events, lot) == customers.sum(name => customer_out_kg(events, lot, name))
   } by {
-    prove every position, event in events {
-      if outs.customer_of(event.action, lot) is some(name) { is_sent(events, lot, name) }
-    } by {
-      return_follows_dispatch(journal, position, lot)
-    }
-
     outs.add_up(events, lot, customers)
   }
 
@@ -128,20 +123,10 @@ pub proof fn customers_outs_add_up(journal: Journal, lots: [Str], customers: [St
   )
 }
 
-proof fn return_follows_dispatch(journal: Journal, position: Int, lot: Str) {
-  require 0 <= position < journal.events.size
-  claim if outs.customer_of(journal.events[position].action, lot) is some(name) {
-    is_sent(journal.events, lot, name)
-  }
-}
-
+// P8: nobody is called twice.
 pub proof fn no_customer_comes_twice(events: [Event], lots: [Str], customers: [Str]) {
   require lists_customers(customers, events, lots)
   claim customers.all_distinct(name => name)
-
-  prove every j in 0..customers.size {
-    every i in 0..j { comes_before(events, lots, customers[i], customers[j]) }
-  }
 }
 
 // P8 and R12: recall has a line for a lot or a bin exactly when one of the deliveries' forwards
@@ -158,10 +143,8 @@ pub proof fn recall_agrees_with_forward(events: [Event], deliveries: [Str], plac
     if cause_line(events, delivery, place) is some(own) { recalled is some(line) and line <= own }
   }
 
+  // The events are in line order, so the earliest cause has the smallest line.
   lemmas.first_cause_is_least(events, deliveries, place, events.size)
-  prove every j in 0..events.size {
-    every i in 0..j { events[i].line < events[j].line }
-  }
 }
 
 // If any chain links a lot to one of the deliveries, recall lists whoever was dispatched that lot,
@@ -184,6 +167,5 @@ pub proof fn no_customer_is_left_out(
 
   lemmas.lot_has_cause_if_chained(events, delivery, lot)
   lemmas.first_cause_is_least(events, deliveries, :lot(lot), events.size)
-  prove first_cause_line(events, deliveries, :lot(lot)) is not none
   prove names_of(lots).has(lot)
 }

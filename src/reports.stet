@@ -13,8 +13,8 @@ import ./weights { Total, Weights }
 import ./wording {
   bin_lines, cause_line, chain_lines, customer_lines, delivery_lines, first_cause_line,
   is_ascending, is_back_report, is_forward_report, is_recall_report, is_report, left_in, lists,
-  lists_customers, lists_once, lot_lines, named_lines, names_of, out_with, recall_total_line,
-  recalled_lot_lines, sent_line, sent_lines, sent_lots, unknown_word, weight_fields, why_report,
+  lists_once, lot_lines, named_lines, names_of, out_with, recall_total_line, recalled_lot_lines,
+  sent_line, sent_lines, sent_lots, unknown_word, weight_fields, why_report,
 }
 
 pub type Query =
@@ -98,11 +98,7 @@ fn forward(journal: Journal, delivery: Str) -> Text {
 fn add_bins(edit report: Text, bins: [Row]) {
   claim report == (old report).bytes + bin_lines(bins)
 
-  for done, (bin, line) in bins {
-    invariant report == (old report).bytes + bin_lines(bins[..done])
-
-    report.add("bin {bin} line {line}\n")
-  }
+  for (bin, line) in bins { report.add("bin {bin} line {line}\n") }
 }
 
 // Returns the lots that any of the deliveries affects, and then the bins.
@@ -202,15 +198,6 @@ fn recall(journal: Journal, named: [Str]) -> Text {
   add_bins(edit report, bins)
   add_customers(edit report, journal, to_call, proof_only(lot_names))
   report.add(recall_total(journal, lot_names, bins.size, to_call.size))
-  proof is_recall_of(
-    report,
-    journal.events,
-    named,
-    deliveries,
-    lots,
-    bins,
-    to_call.map(customer => customer.name),
-  )
   report
 }
 

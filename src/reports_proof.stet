@@ -26,26 +26,3 @@ spec fn lists_so_far(
       }
     }
 }
-
-// Names the lists that `is_recall_report` asks for.
-proof fn is_recall_of(
-  report: [u8],
-  events: [Event],
-  named: [Str],
-  deliveries: List<Str>,
-  lots: List<Row>,
-  bins: List<Row>,
-  to_call: List<Str>,
-) {
-  require lists_once(deliveries, named)
-  require lists(lots, lot => first_cause_line(events, named, :lot(lot)))
-  require lists(bins, bin => first_cause_line(events, named, :bin(bin)))
-  require lists_customers(to_call, events, names_of(lots))
-  require report
-    == named_lines(deliveries)
-      + recalled_lot_lines(events, lots)
-      + bin_lines(bins)
-      + customer_lines(events, names_of(lots), to_call)
-      + recall_total_line(events, names_of(lots), bins.size, to_call.size)
-  claim is_recall_report(report, events, named)
-}
