@@ -1,8 +1,9 @@
 # Flour lot recall tracer
 
 Reads a mill's journal, and finds every packed lot that may hold a suspect wheat delivery, every bin
-that's still affected, and the chain of records that shows it. SPEC.md gives the journal's format,
-the rules and the exit codes.
+that's still affected, and the chain of records that shows it. Its recall list adds the customers to
+call, and where every kilogram went. SPEC.md gives the journal's format, the rules and the exit
+codes.
 
 ## Running it
 
@@ -15,12 +16,16 @@ the rules and the exit codes.
     2024-03-01T09:00 move S1 F1 5000
     2024-03-01T10:00 pack F1 L1 3000
     2024-03-01T11:00 clean F1 complete
+    2024-03-02T08:00 dispatch L1 Ash 1000
+    2024-03-03T08:00 return Ash L1 400
+    2024-03-03T09:00 destroy L1 50
     END
 
     tmp/main check tmp/journal.txt       # is every line good?
     tmp/main forward D1 tmp/journal.txt  # which lots and bins does D1 affect?
     tmp/main back L1 tmp/journal.txt     # which deliveries affect L1?
     tmp/main why D1 L1 tmp/journal.txt   # which records link the two?
+    tmp/main recall D1 tmp/journal.txt   # whom to call, and what to hold? Or D1,D2 for several
 
 With no file, or `-`, it reads standard input. `forward` prints this:
 
@@ -29,8 +34,19 @@ With no file, or `-`, it reads standard input. `forward` prints this:
     bin S1 line 3
     total lots 1 bins 1 left 3000
 
+Its `left` includes flour that has been dispatched or destroyed. `recall` shows what's on site, as
+`stock`:
+
+    delivery D1
+    lot L1 line 5 packed 3000 reworked 0 destroyed 50 out 600 stock 2350
+    bin S1 line 3
+    customer Ash lots 1 out 600
+    sent L1 first 2024-03-02T08:00 last 2024-03-02T08:00 dispatched 1000 returned 400 out 600
+    total lots 1 bins 1 customers 1 packed 3000 reworked 0 destroyed 50 out 600 stock 2350
+
 Each command holds the journal in memory, and takes time in proportion to it. A journal of ten
-million events (420 MB) took about 5 seconds and 1.8 GB.
+million events (420 MB) took about 5 seconds and 1.9 GB, whether `recall` named one delivery or 900.
+One of that size with 1.7 million customers took about 6 seconds and 2.3 GB.
 
 ## What's proved
 The proofs run from the journal's bytes to the bytes that are printed, for every journal.
@@ -40,15 +56,18 @@ The proofs run from the journal's bytes to the bytes that are printed, for every
   number, verb and fields. No event is dropped, repeated or made up.
 - A journal is refused exactly when it has a bad line. The refusal has the first bad line's number
   and R10's word for it.
-- A rework is allowed exactly when it takes at most what's left, a refusal changes nothing, and
-  reworked never passes packed (P3). In a journal that's accepted, no rework takes more than is left
-  of its lot at that line, and each lot's packed and reworked are R8's sums.
+- A rework, a dispatch or a destroy is allowed exactly when it takes at most the lot's stock, and a
+  return when it brings at most that customer's out for the lot. A refusal changes no weight, and
+  reworked never passes packed (P3). Each lot's weights, and each customer's, are R8's sums.
+- After every line of a journal that's accepted, no stock or out is negative, and a lot's packed is
+  its reworked, destroyed, out and stock together (P7).
 
 **Tracing**
 - Tracing a delivery finds a lot exactly when a chain of events links the two, with no complete
   cleanout of a linking bin in between (P1). It finds a bin exactly when such a chain ends there,
   and the bin has had no complete cleanout since.
 - Each event changes what's affected exactly as P2 says, and each cause is the one that R7 gives.
+  So a dispatch, a return or a destroy spreads nothing and clears nothing (R11).
 - Taking a `clean` out of the events leaves every affected lot and bin affected (P5).
 
 **The reports**
@@ -60,9 +79,15 @@ The proofs run from the journal's bytes to the bytes that are printed, for every
   lines. `why` prints a chain exactly when the lot is affected. So the three agree (P4).
 - `why`'s chain is R9's, and each event in it takes from where the one before put the wheat, with no
   complete cleanout between.
+- `recall` lists each named delivery once, and exactly the lots and bins that `forward` lists for
+  any of them, once each and in byte order, with the smallest of their cause lines (P8). Each lot
+  has R8's weights, and the total line has the lists' counts and the listed lots' sums.
+- `recall` lists exactly the customers who were ever dispatched those lots, once each, by largest
+  out and then by name (P8). Each has a line for every such lot, with R8's weights and the times of
+  the first and last dispatch. The customers' outs add up to the total's (P7).
 - `check` prints the number of events.
-- A query is refused exactly when its delivery is never received or its lot is never packed, and the
-  delivery is checked first.
+- A query is refused exactly when a delivery that it names is never received or its lot is never
+  packed, and the delivery is checked first.
 
 **The whole program**
 - A run that exits with 0 has printed the whole report for the query that was typed, and nothing
@@ -95,11 +120,12 @@ misreading of SPEC.md that's in both those and the code would pass, so the tests
 - That a file which is saved during a run gives one whole version's answer or `unreadable`, and
   that appending to it does no harm. A save is noticed by the file's size or modification time.
   Standard input isn't watched if it's partly read already, or open for writing too.
+- That `recall` with 10,000 deliveries finishes in good time on a large journal.
 - Real files and pipes and large journals, by the scripts in test/. They try exit 6 on a full
   device, a closed output, a pipe whose reader has gone and one whose reader leaves partway.
 
-The reports are also compared with a plain model's on random journals, and P4, P5 and P6 are tested
-on such journals too.
+The reports are also compared with a plain model's on random journals, and P4 to P8 and R11 are
+tested on such journals too.
 
 ## What's checked at run time
 The runtime lets the program read only the files that its command line names. It can't write a file,
