@@ -13,6 +13,7 @@ pub type Action =
   | dispatch(lot: Str, customer: Str, kg: Kg)
   | take_back(customer: Str, lot: Str, kg: Kg)  // The journal's verb is `return`.
   | destroy(lot: Str, kg: Kg)
+  | relabel(from: Str, to: Str, kg: Kg)
 
 // `line` is the event's line number, which starts at 1, and `text` is that line without its ending.
 pub data Event { line: Int, text: [u8], action: Action }
@@ -28,6 +29,7 @@ pub fn Action.transfer(self) -> Transfer? {
     :move(from, to, _) => Transfer { source: :bin(from), target: :bin(to) }
     :pack(bin, lot, _) => Transfer { source: :bin(bin), target: :lot(lot) }
     :rework(lot, bin, _) => Transfer { source: :lot(lot), target: :bin(bin) }
+    :relabel(from, to, _) => Transfer { source: :lot(from), target: :lot(to) }
     :declare(_) | :receive(_, _, _) | :clean(_, _) => none
     :dispatch(_, _, _) | :take_back(_, _, _) | :destroy(_, _) => none
   }

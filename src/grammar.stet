@@ -87,7 +87,7 @@ spec fn field_count(verb: [u8]) -> Int? {
   match verb {
     "bin" => 1
     "clean" | "destroy" => 2
-    "receive" | "move" | "pack" | "rework" | "dispatch" | "return" => 3
+    "receive" | "move" | "pack" | "rework" | "dispatch" | "return" | "relabel" => 3
     else => none
   }
 }
@@ -132,6 +132,7 @@ pub spec fn says(fields: [List<u8>], action: Action) -> Bool {
       and fields[1] == "destroy"
       and fields[2] == lot
       and value_of_digits(fields[3], 10) == kg
+    :relabel(from, to, kg) => says_transfer(fields, "relabel", from, to, kg)
   }
 }
 

@@ -68,6 +68,7 @@ pub data BadLine { line: Int, word: Text }
 table Conflict | word: Str {
   order        | "order"
   same_bin     | "same-bin"
+  same_lot     | "same-lot"
   bin_exists   | "bin-exists"
   no_bin       | "no-bin"
   no_lot       | "no-lot"
@@ -172,6 +173,14 @@ fn Journal.add(edit self, line: Int, text: [u8], entry: Entry) {
     :destroy(lot, kg) => {
       edit lot_weights = @lots.get(lot) else fail Conflict.no_lot
       if not lot_weights.destroy(kg) { fail Conflict.too_much }
+    }
+    :relabel(from, to, kg) => {
+      if from == to { fail Conflict.same_lot }
+
+      // R8: the weight counts as reworked in one lot, and as packed in the other.
+      edit from_weights = @lots.get(from) else fail Conflict.no_lot
+      if not from_weights.rework(kg) { fail Conflict.too_much }
+      @lots.get_or_insert(to, Weights()).pack(kg)
     }
   }
 

@@ -59,19 +59,33 @@ test "a rework takes at most what is left at that moment" {
     == "line 4: too-much"
 }
 
-test "a rework, a dispatch or a destroy takes at most the stock at that moment" {
-  earlier = each("rework L B 2", "dispatch L C 2", "destroy L 2")
-  verb = each("rework L B", "dispatch L C", "destroy L")
+test "a rework, a dispatch, a destroy or a relabel takes at most the stock at that moment" {
+  earlier = each("rework L B 2", "dispatch L C 2", "destroy L 2", "relabel L M 2")
+  verb = each("rework L B", "dispatch L C", "destroy L", "relabel L M")
   start = ["bin B", "pack B L 5", "pack B M 9", earlier]
   expect verdict_of(start + ["{verb} 3"[..]]) == "events on lines [1, 2, 3, 4, 5]"
   expect verdict_of(start + ["{verb} 4"[..], "pack B L 9"]) == "line 5: too-much"
 }
 
 test "returned flour is stock like any other" {
-  verb = each("rework L B", "dispatch L C", "dispatch L E", "destroy L")
+  verb = each("rework L B", "dispatch L C", "dispatch L E", "destroy L", "relabel L M")
   start = ["bin B", "pack B L 5", "dispatch L C 5", "return C L 3"]
   expect verdict_of(start + ["{verb} 3"[..]]) == "events on lines [1, 2, 3, 4, 5]"
   expect verdict_of(start + ["{verb} 4"[..]]) == "line 5: too-much"
+}
+
+test "relabelled flour is stock of its new lot, whether or not that was packed before" {
+  (lot, stock) = each(("N", 3), ("M", 12))
+  verb = each("rework {lot} B", "dispatch {lot} C", "destroy {lot}", "relabel {lot} L")
+  start = ["bin B", "pack B L 5", "pack B M 9", "relabel L {lot} 3"[..]]
+  expect verdict_of(start + ["{verb} {stock}"[..]]) == "events on lines [1, 2, 3, 4, 5]"
+  expect verdict_of(start + ["{verb} {stock + 1}"[..]]) == "line 5: too-much"
+}
+
+test "flour that's out keeps its name when the rest is relabelled" {
+  start = ["bin B", "pack B L 5", "dispatch L C 3", "relabel L M 2"]
+  expect verdict_of(start + ["return C L 3"]) == "events on lines [1, 2, 3, 4, 5]"
+  expect verdict_of(start + ["return C M 1"]) == "line 5: not-sent"
 }
 
 test "a return brings at most that customer's out for that lot" {
@@ -90,7 +104,7 @@ test "a return needs an earlier dispatch of that lot to that customer" {
 }
 
 test "a lot has to be packed before anything else is done with it" {
-  event = each("rework X X 1", "dispatch X L 1", "return L X 1", "destroy X 1")
+  event = each("rework X X 1", "dispatch X L 1", "return L X 1", "destroy X 1", "relabel X L 1")
   expect verdict_of(["bin X", "receive X X 1", "pack X L 1", event, "pack X X 1"])
     == "line 4: no-lot"
 }
@@ -99,7 +113,10 @@ test "the first word that applies is reported" {
   expect verdict("2024-03-01T08:01 bin B\n2024-03-01T08:00 move X X 0") == "line 2: kg"
   expect verdict("2024-03-01T08:01 bin B\n2024-03-01T08:00 move X X 1") == "line 2: order"
   expect verdict("2024-03-01T08:01 bin B\n2024-03-01T08:00 return C L 1") == "line 2: order"
+  expect verdict("2024-03-01T08:01 bin B\n2024-03-01T08:00 relabel L L 1") == "line 2: order"
   expect verdict_of(["move X X 1"]) == "line 1: same-bin"
+  expect verdict_of(["relabel L L 1"]) == "line 1: same-lot"
+  expect verdict_of(["bin B", "pack B L 1", "relabel L L 2"]) == "line 3: same-lot"
   expect verdict_of(["rework L X 1"]) == "line 1: no-bin"
   expect verdict_of(["bin B", "pack B L 1", "rework L X 2"]) == "line 3: no-bin"
 }

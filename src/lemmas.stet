@@ -81,7 +81,7 @@ pub proof fn lot_has_cause_if_chained(events: [Event], delivery: Str, lot: Str) 
   has_cause_if_reached(events, delivery, :lot(lot))
 }
 
-// Only a pack can affect a lot, so each lot in a recall has weights to report.
+// Only a pack or a relabel can affect a lot, so each lot in a recall has weights to report.
 pub proof fn affected_lot_is_packed(events: [Event], deliveries: [Str], lot: Str, end: Int) {
   decreases end
   claim if first_cause_before(events, deliveries, :lot(lot), end) is not none {

@@ -471,6 +471,101 @@ test "a partial clean clears nothing, and a complete one clears only its bin" wi
   })
 }
 
+// Returns a journal in which L1 holds D1 and L2 holds D2, followed by these events from line 7 on.
+fn after_two_lots(events: [Str]) -> Text {
+  journal_of(["bin F1", "bin F2", "receive D1 F1 9000", "receive D2 F2 9000"])
+    + journal_of(["pack F1 L1 1000", "pack F2 L2 500"])
+    + journal_of(events)
+}
+
+test "a lot that a relabel makes counts as packed" with scenarios {
+  input = after_two_lots([
+    "relabel L1 OWN 1000",
+    "dispatch OWN Ash 400",
+    "destroy OWN 100",
+    "rework OWN F1 100",
+    "relabel OWN L1 400",
+    "pack F1 OWN 5",
+  ])
+  with_tool(() => {
+    expect run_command("check", input: input) == printed(["ok 12 events"])
+    expect run_command("why D2 OWN", input: after_two_lots(["relabel L1 OWN 200"]))
+      == printed(["not affected"])
+  })
+}
+
+test "a relabel counts in FROM's reworked and in TO's packed" with scenarios {
+  input = """
+    2024-05-01T08:01 bin F1
+    2024-05-01T08:02 receive D1 F1 9000
+    2024-05-01T08:03 pack F1 L1 1000
+    2024-05-01T08:04 pack F1 L2 500
+    2024-05-01T08:05 dispatch L1 Ash 1000
+    2024-05-01T08:06 return Ash L1 250
+    2024-05-01T08:07 relabel L1 L2 250
+    2024-05-01T08:08 dispatch L2 Birch 700
+    2024-05-01T08:09 return Ash L1 50
+
+    """
+  with_tool(() => {
+    expect run_command("recall D1", input: input) == printed([
+      "delivery D1",
+      "lot L1 line 3 packed 1000 reworked 250 destroyed 0 out 700 stock 50",
+      "lot L2 line 4 packed 750 reworked 0 destroyed 0 out 700 stock 50",
+      "bin F1 line 2",
+      "customer Ash lots 1 out 700",
+      "sent L1 first 2024-05-01T08:05 last 2024-05-01T08:05 dispatched 1000 returned 300 out 700",
+      "customer Birch lots 1 out 700",
+      "sent L2 first 2024-05-01T08:08 last 2024-05-01T08:08 dispatched 700 returned 0 out 700",
+      "total lots 2 bins 1 customers 2 packed 1750 reworked 250 destroyed 0 out 1400 stock 100",
+    ])
+
+    topped_up = after_two_lots(["relabel L1 L2 300", "rework L2 F2 700"])
+    expect run_command("forward D2", input: topped_up) == printed([
+      "delivery D2",
+      "lot L2 line 6 packed 800 reworked 700 left 100",
+      "bin F2 line 4",
+      "total lots 1 bins 1 left 100",
+    ])
+  })
+}
+
+test "every command follows suspect flour to its new name" with scenarios {
+  input = after_two_lots(["relabel L1 OWN 200", "relabel OWN L2 50", "dispatch OWN Ash 150"])
+  with_tool(() => {
+    expect run_command("forward D1", input: input) == printed([
+      "delivery D1",
+      "lot L1 line 5 packed 1000 reworked 200 left 800",
+      "lot L2 line 8 packed 550 reworked 0 left 550",
+      "lot OWN line 7 packed 200 reworked 50 left 150",
+      "bin F1 line 3",
+      "total lots 3 bins 1 left 1500",
+    ])
+    expect run_command("back L2", input: input)
+      == printed(["lot L2", "delivery D1 line 8", "delivery D2 line 6", "total deliveries 2"])
+    expect run_command("why D1 L2", input: input) == printed([
+      "3 2024-03-01T08:00 receive D1 F1 9000",
+      "5 2024-03-01T08:00 pack F1 L1 1000",
+      "7 2024-03-01T08:00 relabel L1 OWN 200",
+      "8 2024-03-01T08:00 relabel OWN L2 50",
+    ])
+    expect run_command("recall D1", input: input).stdout.contains("\ncustomer Ash lots 1 out 150\n")
+  })
+}
+
+test "a relabel's failures" with scenarios {
+  with_tool(() => {
+    expect run_command("check", input: after_two_lots(["relabel L9 L9 1"]))
+      == failure(4, "line 7: same-lot")
+    expect run_command("check", input: after_two_lots(["relabel L9 L1 1"]))
+      == failure(4, "line 7: no-lot")
+    too_much = after_two_lots(["dispatch L1 Ash 600", "relabel L1 OWN 401"])
+    expect run_command("check", input: too_much) == failure(4, "line 8: too-much")
+    not_sent = after_two_lots(["dispatch L1 Ash 600", "relabel L1 OWN 400", "return Ash OWN 100"])
+    expect run_command("check", input: not_sent) == failure(4, "line 9: not-sent")
+  })
+}
+
 const every_command: List<Text> = ["check", "forward a", "back a", "why a a", "recall a,B"]
 
 // Each line is bad anywhere after the declarations of a random mill, which has a bin "a".
@@ -484,6 +579,7 @@ table Mistake | word: Str    | line: Str {
   mode        | "mode"       | "2024-03-01T08:00 clean a full"
   order       | "order"      | "2024-03-01T07:59 bin new"
   same_bin    | "same-bin"   | "2024-03-01T08:00 move a a 1"
+  same_lot    | "same-lot"   | "2024-03-01T08:00 relabel a a 1"
   bin_exists  | "bin-exists" | "2024-03-01T08:00 bin a"
   no_bin      | "no-bin"     | "2024-03-01T08:00 pack new a 1"
   no_lot      | "no-lot"     | "2024-03-01T08:00 rework new a 1"

@@ -1,7 +1,7 @@
 // Finds every delivery that affects one lot.
 //
 // Tracing each delivery forward would take a pass for each. This takes one pass in all, from the
-// last event to the first.
+// last event to the first. Here a relabel to the lot counts as a pack (R13).
 part origins_proof
 
 import ./events { Event, Place }

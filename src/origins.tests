@@ -39,3 +39,16 @@ test "wheat can come by way of another lot" {
     :pack("B", "L", 1),
   ]) == "D1 5"
 }
+
+test "flour that's relabelled and comes back keeps its cause, and brings what it met" {
+  expect origins_after([
+    :receive("D1", "A", 1),
+    :receive("D2", "B", 1),
+    :pack("A", "L", 1),
+    :relabel("L", "M", 1),
+    :pack("B", "M", 1),
+    :relabel("M", "L", 1),
+    :receive("D3", "B", 1),
+    :pack("B", "M", 1),
+  ]) == "D1 2, D2 5"
+}

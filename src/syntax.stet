@@ -127,6 +127,10 @@ fn parse_action(verb: [u8], fields: [[u8]]) -> Action {
       check_count(fields, 2)
       :destroy(read_name(fields[0]), read_kg(fields[1]))
     }
+    "relabel" => {
+      check_count(fields, 3)
+      :relabel(read_name(fields[0]), read_name(fields[1]), read_kg(fields[2]))
+    }
     else => fail Malformed.verb
   }
 }

@@ -17,6 +17,7 @@ test "each verb's fields are read in order" {
   expect parse_line("2024-03-01T08:00 dispatch L1 C 7")?.action == :dispatch("L1", "C", 7)
   expect parse_line("2024-03-01T08:00 return C L1 6")?.action == :take_back("C", "L1", 6)
   expect parse_line("2024-03-01T08:00 destroy L1 5")?.action == :destroy("L1", 5)
+  expect parse_line("2024-03-01T08:00 relabel L1 L2 8")?.action == :relabel("L1", "L2", 8)
 }
 
 test "only spaces and tabs separate fields" {
@@ -88,6 +89,7 @@ test "each verb takes an exact number of fields" {
     ("dispatch", 3),
     ("return", 3),
     ("destroy", 2),
+    ("relabel", 3),
   )
   for given in 0..9 {
     expected = if given < count { "missing" } else if given > count { "extra" } else { "name" }
@@ -108,4 +110,6 @@ test "the first word that applies is reported" {
   expect verdict_after_time(each("dispatch L C 0", "return C L 0")) == "kg"
   expect verdict_after_time("destroy ? 0") == "name"
   expect verdict_after_time("destroy L complete") == "kg"
+  expect verdict_after_time(each("relabel ? L 0", "relabel L ? 0")) == "name"
+  expect verdict_after_time("relabel L L 0") == "kg"
 }

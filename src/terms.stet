@@ -13,7 +13,7 @@ pub spec fn receives_any(action: Action, deliveries: [Str]) -> Bool {
 pub spec fn takes_from(action: Action) -> Place? {
   match action {
     :move(bin, _, _) | :pack(bin, _, _) => :bin(bin)
-    :rework(lot, _, _) => :lot(lot)
+    :rework(lot, _, _) | :relabel(lot, _, _) => :lot(lot)
     :declare(_) | :receive(_, _, _) | :clean(_, _) => none
     :dispatch(_, _, _) | :take_back(_, _, _) | :destroy(_, _) => none
   }
@@ -22,7 +22,7 @@ pub spec fn takes_from(action: Action) -> Place? {
 pub spec fn puts_into(action: Action) -> Place? {
   match action {
     :receive(_, bin, _) | :move(_, bin, _) | :rework(_, bin, _) => :bin(bin)
-    :pack(_, lot, _) => :lot(lot)
+    :pack(_, lot, _) | :relabel(_, lot, _) => :lot(lot)
     :declare(_) | :clean(_, _) => none
     :dispatch(_, _, _) | :take_back(_, _, _) | :destroy(_, _) => none
   }
@@ -60,12 +60,11 @@ pub spec fn is_chain(events: [Event], delivery: Str, chain: [Int]) -> Bool {
     and every i in 1..chain.size { follows(events, chain[i - 1], chain[i]) }
 }
 
-// P1's chain, which ends with a pack into the lot.
+// P1's chain, which ends with a pack or a relabel into the lot.
 pub spec fn is_chain_to_lot(events: [Event], delivery: Str, chain: [Int], lot: Str) -> Bool {
   is_chain(events, delivery, chain)
     and events.get(chain[chain.size - 1]) is some(last)
-    and last.action is :pack(_, packed, _)
-    and packed == lot
+    and packs(last.action, lot)
 }
 
 // A chain whose wheat is still in the place just before the event at `end`.
@@ -125,20 +124,27 @@ pub spec fn chain_from(events: [Event], delivery: Str, position: Int) -> [Int] {
   chain_from(events, delivery, cause) + [position]
 }
 
+// R13: a relabel counts as packing its TO.
 pub spec fn packs(action: Action, lot: Str) -> Bool {
-  action is :pack(_, packed, _) and packed == lot
+  action is :pack(_, packed, _) | :relabel(_, packed, _) and packed == lot
 }
 
-// R8: the sum of the lot's pack weights.
+// R8: the sum of the lot's pack weights, and of what was relabelled to it.
 pub spec fn packed_kg(events: [Event], lot: Str) -> Int {
   claim result <= events.size * 1_000_000_000
 
-  events.sum(event => if event.action is :pack(_, name, kg) and name == lot { kg } else { 0 })
+  events.sum(event => match event.action {
+    :pack(_, name, kg) | :relabel(_, name, kg) if name == lot => kg
+    else => 0
+  })
 }
 
-// R8: the sum of the lot's rework weights.
+// R8: the sum of the lot's rework weights, and of what was relabelled from it.
 pub spec fn reworked_kg(events: [Event], lot: Str) -> Int {
-  events.sum(event => if event.action is :rework(name, _, kg) and name == lot { kg } else { 0 })
+  events.sum(event => match event.action {
+    :rework(name, _, kg) | :relabel(name, _, kg) if name == lot => kg
+    else => 0
+  })
 }
 
 pub spec fn left_kg(events: [Event], lot: Str) -> Int {
@@ -211,7 +217,8 @@ pub spec fn stock_kg(events: [Event], lot: Str) -> Int {
 // R8: the lot whose stock the action takes from, and how much it takes.
 pub spec fn takes_stock(action: Action) -> (Str, Int)? {
   match action {
-    :rework(lot, _, kg) | :dispatch(lot, _, kg) | :destroy(lot, kg) => (lot, kg)
+    :rework(lot, _, kg) | :dispatch(lot, _, kg) | :destroy(lot, kg) | :relabel(lot, _, kg) =>
+      (lot, kg)
     :take_back(_, _, _) => none
     :declare(_) | :receive(_, _, _) | :move(_, _, _) | :pack(_, _, _) | :clean(_, _) => none
   }

@@ -1,4 +1,4 @@
-// Follows deliveries forward through the events (R2 to R7).
+// Follows deliveries forward through the events (R2 to R7, and R14).
 //
 // Their wheat is followed as one, so any number of them take a single pass (R12).
 import ./events { Action, Event, Place }
@@ -31,7 +31,8 @@ pub fn step(edit affected: Affected, deliveries: Set<Str>, action: Action, posit
   claim every name: Str {
     lot = Place.lot(name)
     is_packed = action is :pack(bin, packed, _) and packed == name and before.has(:bin(bin))
-    affected.has(lot) == (before.has(lot) or is_packed)
+    is_relabelled = action is :relabel(from, to, _) and to == name and before.has(:lot(from))
+    affected.has(lot) == (before.has(lot) or is_packed or is_relabelled)
   }
 
   // R7: this event is the cause of what it newly affects, and a repeat changes no cause.

@@ -44,6 +44,28 @@ test "rework passes on only what the lot holds by then" {
   expect affected_after(actions) == "bin F1 2, bin F2 4, lot L 3"
 }
 
+test "a relabel passes on only what FROM holds by then, and changes no bin" {
+  var actions: List<Action> = [
+    :pack("A", "L", 9),
+    :relabel("L", "M", 1),
+    :receive("D", "A", 1),
+    :pack("A", "L", 1),
+  ]
+  expect affected_after(actions) == "bin A 2, lot L 3"
+  actions.push(:relabel("L", "M", 9))
+  expect affected_after(actions) == "bin A 2, lot L 3, lot M 4"
+}
+
+test "a relabel to an affected lot doesn't clear it, or affect FROM" {
+  actions: List<Action> = [
+    :receive("D", "A", 1),
+    :pack("A", "L", 1),
+    :pack("B", "M", 9),
+    :relabel("M", "L", 5),
+  ]
+  expect affected_after(actions) == "bin A 0, lot L 1"
+}
+
 test "several deliveries affect what any of them does, and the earliest cause counts" {
   actions: List<Action> = [
     :receive("D", "A", 1),

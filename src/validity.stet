@@ -5,7 +5,8 @@ import ./terms { customer_out_kg, is_declared, is_packed, is_sent, stock_kg, tak
 
 spec fn uses_undeclared_bin(earlier: [Event], action: Action) -> Bool {
   match action {
-    :declare(_) | :dispatch(_, _, _) | :take_back(_, _, _) | :destroy(_, _) => false
+    :declare(_) | :dispatch(_, _, _) | :take_back(_, _, _) | :destroy(_, _) | :relabel(_, _, _) =>
+      false
     :move(from, to, _) => not is_declared(earlier, from) or not is_declared(earlier, to)
     :receive(_, bin, _) | :pack(bin, _, _) | :rework(_, bin, _) | :clean(bin, _) =>
       not is_declared(earlier, bin)
@@ -19,6 +20,7 @@ pub spec fn conflict_word(earlier: [Event], text: [u8], action: Action) -> Str? 
   }
 
   if action is :move(from, to, _) and from == to { return "same-bin" }
+  if action is :relabel(from, to, _) and from == to { return "same-lot" }
   if action is :declare(bin) and is_declared(earlier, bin) { return "bin-exists" }
   if uses_undeclared_bin(earlier, action) { return "no-bin" }
 
