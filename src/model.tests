@@ -33,7 +33,7 @@ pub fn random_mill(seed: u32, size: Int, minutes_per_line: Int = 0) -> Mill {
     first = names[rng.below(names.size)]
     second = names[rng.below(names.size)]
     kg = if rng.below(4) == 0 { 1_000_000_000 } else { 1 + rng.below(3) }
-    match rng.below(22) {
+    match rng.below(25) {
       0 | 1 => mill.receive(first, second, kg)
       2..=4 => if first != second { mill.move(first, second, kg) }
       5 | 6 => mill.pack(first, second, kg)
@@ -43,6 +43,7 @@ pub fn random_mill(seed: u32, size: Int, minutes_per_line: Int = 0) -> Mill {
       13 => if kg <= mill.stock(first) { mill.destroy(first, kg) }
       14..=17 => if kg <= mill.stock(first) { mill.dispatch(first, second, kg) }
       18..=20 => if kg <= mill.customer_out(first, second) { mill.take_back(first, second, kg) }
+      21..=23 => if first != second and kg <= mill.stock(first) { mill.relabel(first, second, kg) }
       else => mill.lines.push(if kg == 1 { "" } else { "# note" })
     }
   }
@@ -84,6 +85,13 @@ fn Mill.rework(edit self, lot: Text, bin: Text, kg: Int) {
   event = @record("rework {lot} {bin} {kg}")
   @reworked.get_or_insert(lot, 0) += kg
   pass_on(@lots, lot, edit @bins, bin, event)
+}
+
+fn Mill.relabel(edit self, from: Text, to: Text, kg: Int) {
+  event = @record("relabel {from} {to} {kg}")
+  @reworked.get_or_insert(from, 0) += kg
+  @packed.get_or_insert(to, 0) += kg
+  pass_on(copy @lots, from, edit @lots, to, event)
 }
 
 fn Mill.dispatch(edit self, lot: Text, customer: Text, kg: Int) {

@@ -1,7 +1,7 @@
 import ./model { Mill, random_mill }
 
 // Journals range from a few events, where little is affected, to enough for long chains.
-type JournalSize = Int where 0 <= it <= 190
+type JournalSize = Int where 0 <= it <= 216
 
 fn ask(lines: [Text], query: Query) -> Text {
   text = lines.join("\n")
@@ -145,6 +145,38 @@ test "R11: the old queries take no notice of a dispatch, a return or a destroy" 
       expect ask(mill.lines, :back(lot)) == ask(without, :back(lot))
       expect ask(mill.lines, :why(delivery, lot)) == ask(without, :why(delivery, lot))
     }
+  }
+}
+
+test "a relabel answers as a rework and a pack would, through a bin of its own" (
+  seed: u32,
+  size: JournalSize,
+) {
+  mill = random_mill(seed, size)
+
+  // Each relabel is padded to the four lines of its stand-in, so that the cause lines are the same.
+  var relabelled = List<Text>(), invented = List<Text>()
+  for position, line in mill.lines {
+    if line.split(' ').list() is [time, "relabel", from, to, kg] {
+      bin = "invented{position}"
+      relabelled.append(["#", "#", line, "#"])
+      invented.push("{time} bin {bin}")
+      invented.push("{time} rework {from} {bin} {kg}")
+      invented.push("{time} pack {bin} {to} {kg}")
+      invented.push("{time} clean {bin} complete")
+    } else {
+      relabelled.push(line)
+      invented.push(line)
+    }
+  }
+
+  for lot, _ in mill.packed {
+    expect ask(relabelled, :back(lot)) == ask(invented, :back(lot))
+  }
+
+  for delivery in mill.received {
+    expect ask(relabelled, :forward(delivery)) == ask(invented, :forward(delivery))
+    expect ask_recall(relabelled, [delivery]) == ask_recall(invented, [delivery])
   }
 }
 

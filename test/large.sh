@@ -77,6 +77,29 @@ weights="packed $((sent + 3 * count)) reworked 0 destroyed $count out $sent stoc
 expect $((4 * count + 5)) "total lots $((count + 1)) bins 1 customers $((count + 1)) $weights" \
   recall D customers
 
+# The same bags go through every name in turn, and each name takes a new delivery on the way.
+awk -v count="$count" -v now=$now 'BEGIN {
+  print now, "bin B"
+  print now, "receive D0 B 1"
+  print now, "pack B L0 1000000000"
+  for (i = 1; i <= count; i++) {
+    print now, "relabel L" (i - 1), "L" i, "1000000000"
+    print now, "clean B complete"
+    print now, "receive D" i, "B 1"
+    print now, "pack B L" i, 1
+  }
+  print now, "dispatch L" count, "C 1000000000"
+}' > names
+moved=$((count * 1000000000))
+expect $((count + 3)) "total lots $((count + 1)) bins 0 left $((1000000000 + count))" \
+  forward D0 names
+expect $((count + 3)) "total deliveries $((count + 1))" back "L$count" names
+expect $((count + 2)) "$((4 * count)) $now relabel L$((count - 1)) L$count 1000000000" \
+  why D0 "L$count" names
+weights="packed $((moved + 1000000000 + count)) reworked $moved destroyed 0 out 1000000000"
+expect $((count + 5)) "total lots $((count + 1)) bins 0 customers 1 $weights stock $count" \
+  recall D0 names
+
 # A line may have any length.
 {
   printf '%s' $now
