@@ -1,12 +1,12 @@
 // What a quality manager relies on, stated of the printed reports and of edited journals. Nothing
 // calls these lemmas. They check that the rules, as src/wording.stet words them, do no harm.
-import ./events { Event, Place }
+import ./events { Event, Kg, Place }
 import ./journal { Journal }
 import ./lemmas
 import ./outs
 import ./terms {
-  cause_before, customer_out_kg, destroyed_kg, is_chain_to_lot, is_in_line_order, out_kg, packed_kg,
-  reworked_kg, stock_kg, takes_from,
+  cause_before, chain_from, customer_out_kg, destroyed_kg, is_chain_to_lot, is_in_line_order,
+  out_kg, packed_kg, reworked_kg, stock_kg, takes_from,
 }
 import ./wording {
   bin_lines, cause_line, first_cause_line, is_forward_report, lists, lists_customers, lot_lines,
@@ -168,4 +168,55 @@ pub proof fn no_customer_is_left_out(
   lemmas.lot_has_cause_if_chained(events, delivery, lot)
   lemmas.first_cause_is_least(events, deliveries, :lot(lot), events.size)
   prove names_of(lots).has(lot)
+}
+
+// P9: a relabel moves its weight from one lot's stock to another's, and changes no other weight.
+pub proof fn relabel_loses_no_flour(journal: Journal, position: Int, from: Str, to: Str, kg: Kg) {
+  require 0 <= position < journal.events.size
+  require journal.events[position].action == :relabel(from, to, kg)
+
+  spec before = journal.events[..position]
+  spec after = journal.events[..position + 1]
+  claim stock_kg(after, from) == stock_kg(before, from) - kg
+  claim stock_kg(after, to) == stock_kg(before, to) + kg
+  claim every lot: Str {
+    packed_kg(after, lot) == packed_kg(before, lot) + (if lot == to { kg } else { 0 })
+      and reworked_kg(after, lot) == reworked_kg(before, lot) + (if lot == from { kg } else { 0 })
+      and destroyed_kg(after, lot) == destroyed_kg(before, lot)
+      and out_kg(after, lot) == out_kg(before, lot)
+  }
+
+  claim every lot: Str, customer: Str {
+    customer_out_kg(after, lot, customer) == customer_out_kg(before, lot, customer)
+  }
+}
+
+// A new name hides nothing: if a lot is affected when some of its bags are relabelled, forward's
+// text has a line for the lot that they became, whatever happens later.
+pub proof fn relabel_hides_no_flour(
+  report: [u8],
+  events: [Event],
+  delivery: Str,
+  position: Int,
+  from: Str,
+  to: Str,
+  kg: Kg,
+) {
+  require is_forward_report(report, events, delivery)
+  require 0 <= position < events.size, events[position].action == :relabel(from, to, kg)
+  require cause_before(events, delivery, :lot(from), position) is not none
+  claim has_line_for(report, to)
+
+  lemmas.cause_has_chain(events, delivery, :lot(from), position)
+  if cause_before(events, delivery, :lot(from), position) is some(cause) {
+    spec chain = chain_from(events, delivery, cause) + [position]
+    no_lot_is_left_out(report, events, delivery, chain, to)
+  }
+}
+
+// R13 and R14: a relabel changes no bin's cause, nor that of any lot but TO.
+pub proof fn relabel_affects_only_to(events: [Event], delivery: Str, position: Int, place: Place) {
+  require events.get(position)?.action is some(:relabel(_, to, _)) and place != :lot(to)
+  claim cause_before(events, delivery, place, position + 1)
+    == cause_before(events, delivery, place, position)
 }
