@@ -167,7 +167,6 @@ pub proof fn no_customer_is_left_out(
 
   lemmas.lot_has_cause_if_chained(events, delivery, lot)
   lemmas.first_cause_is_least(events, deliveries, :lot(lot), events.size)
-  prove names_of(lots).has(lot)
 }
 
 // P9: a relabel moves its weight from one lot's stock to another's, and changes no other weight.
