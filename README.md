@@ -44,6 +44,10 @@ Its `left` includes flour that has been dispatched or destroyed. `recall` shows 
     sent L1 first 2024-03-02T08:00 last 2024-03-02T08:00 dispatched 1000 returned 400 out 600
     total lots 1 bins 1 customers 1 packed 3000 reworked 0 destroyed 50 out 600 stock 2350
 
+`relabel L1 OWN 200` puts 200 kg of L1's stock under the name OWN, which may be a new lot or an
+existing one. The weight counts in L1's `reworked` and in OWN's `packed`. Whatever affects L1 at that
+moment then affects all of OWN, so a recall lists OWN and its customers too.
+
 Each command holds the journal in memory, and takes time in proportion to it. A journal of ten
 million events (420 MB) took about 5 seconds and 1.9 GB, whether `recall` named one delivery or 900.
 One of that size with 1.7 million customers took about 6 seconds and 2.3 GB.
@@ -56,11 +60,14 @@ The proofs run from the journal's bytes to the bytes that are printed, for every
   number, verb and fields. No event is dropped, repeated or made up.
 - A journal is refused exactly when it has a bad line. The refusal has the first bad line's number
   and R10's word for it.
-- A rework, a dispatch or a destroy is allowed exactly when it takes at most the lot's stock, and a
-  return when it brings at most that customer's out for the lot. A refusal changes no weight, and
-  reworked never passes packed (P3). Each lot's weights, and each customer's, are R8's sums.
+- A rework, a dispatch, a destroy or a relabel that's otherwise good is allowed exactly when it takes
+  at most the lot's stock, and a return when it brings at most that customer's out for the lot. A
+  refusal changes no weight, and reworked never passes packed (P3). Each lot's weights, and each
+  customer's, are R8's sums.
 - After every line of a journal that's accepted, no stock or out is negative, and a lot's packed is
   its reworked, destroyed, out and stock together (P7).
+- A relabel lowers FROM's stock by its weight and raises TO's by the same, through FROM's reworked
+  and TO's packed. It changes no other weight of any lot, and no customer's out (P9).
 
 **Tracing**
 - Tracing a delivery finds a lot exactly when a chain of events links the two, with no complete
@@ -68,6 +75,8 @@ The proofs run from the journal's bytes to the bytes that are printed, for every
   and the bin has had no complete cleanout since.
 - Each event changes what's affected exactly as P2 says, and each cause is the one that R7 gives.
   So a dispatch, a return or a destroy spreads nothing and clears nothing (R11).
+- If a lot is affected when some of it is relabelled, `forward` has a line for TO, whatever happens
+  later. A relabel changes the cause of no bin, and of no lot but TO (R13, R14).
 - Taking a `clean` out of the events leaves every affected lot and bin affected (P5).
 
 **The reports**
@@ -125,7 +134,8 @@ misreading of SPEC.md that's in both those and the code would pass, so the tests
   device, a closed output, a pipe whose reader has gone and one whose reader leaves partway.
 
 The reports are also compared with a plain model's on random journals, and P4 to P8 and R11 are
-tested on such journals too.
+tested on such journals too. So is that `forward`, `back` and `recall` treat a relabel as a rework
+and a pack through a bin of its own.
 
 ## What's checked at run time
 The runtime lets the program read only the files that its command line names. It can't write a file,
