@@ -53,9 +53,11 @@ million events (420 MB) took about 5 seconds and 1.9 GB, whether `recall` named 
 One of that size with 1.7 million customers took about 6 seconds and 2.3 GB.
 
 ## What's proved
-The proofs run from the journal's bytes to the bytes that are printed, for every journal.
+The proofs run from the bytes that were read to the report that's printed, for every journal. Getting
+those bytes from the file, and printing a failure's line, are only tested. Numbers such as R8 and P3
+are SPEC.md's rules and promises.
 
-**Reading the journal**
+**Checking the journal**
 - Each line that isn't blank or a comment becomes exactly one event, in order, with that line's
   number, verb and fields. No event is dropped, repeated or made up.
 - A journal is refused exactly when it has a bad line. The refusal has the first bad line's number
@@ -66,17 +68,20 @@ The proofs run from the journal's bytes to the bytes that are printed, for every
   customer's, are R8's sums.
 - After every line of a journal that's accepted, no stock or out is negative, and a lot's packed is
   its reworked, destroyed, out and stock together (P7).
-- A relabel lowers FROM's stock by its weight and raises TO's by the same, through FROM's reworked
-  and TO's packed. It changes no other weight of any lot, and no customer's out (P9).
+- `relabel FROM TO KG` moves exactly KG from FROM's stock to TO's. That weight is added to FROM's
+  reworked and to TO's packed. No other lot's weights change, and no customer's out (P9).
 
 **Tracing**
 - Tracing a delivery finds a lot exactly when a chain of events links the two, with no complete
   cleanout of a linking bin in between (P1). It finds a bin exactly when such a chain ends there,
   and the bin has had no complete cleanout since.
-- Each event changes what's affected exactly as P2 says, and each cause is the one that R7 gives.
-  So a dispatch, a return or a destroy spreads nothing and clears nothing (R11).
-- If a lot is affected when some of it is relabelled, `forward` has a line for TO, whatever happens
-  later. A relabel changes the cause of no bin, and of no lot but TO (R13, R14).
+- A bin or a lot becomes affected exactly when it takes in the delivery, or anything from an affected
+  bin or lot. Only a complete cleanout clears a bin, and nothing clears a lot (P2). So a dispatch, a
+  return or a destroy spreads nothing and clears nothing (R11).
+- A cause line is the line that first affected the lot, or that first affected the bin since its last
+  complete cleanout (R7).
+- If a lot is affected when some of its bags are relabelled, `forward` lists the lot that they join,
+  whatever happens later. A relabel affects no other lot, and no bin (R13, R14).
 - Taking a `clean` out of the events leaves every affected lot and bin affected (P5).
 
 **The reports**
@@ -84,8 +89,9 @@ The proofs run from the journal's bytes to the bytes that are printed, for every
   has its cause line, and each lot has R8's weights. The counts are those of the lists, and the
   total is the sum of the listed lots' left. So a lot that any chain links to the delivery has a
   line.
-- `back` lists exactly the deliveries that affect the lot, in the same way and with the same cause
-  lines. `why` prints a chain exactly when the lot is affected. So the three agree (P4).
+- `back` lists exactly the deliveries that affect the lot, once each and in byte order, with the
+  cause lines that `forward` gives. `why` prints a chain exactly when the lot is affected. So the
+  three agree (P4).
 - `why`'s chain is R9's, and each event in it takes from where the one before put the wheat, with no
   complete cleanout between.
 - `recall` lists each named delivery once, and exactly the lots and bins that `forward` lists for
@@ -117,7 +123,7 @@ A journal that's cut short can look whole, and then its answer leaves lots out w
 can happen if the command that pipes it in dies, or if a save is already under way when the run
 starts. So wait for a save or a copy to finish before you ask.
 
-The claims are stated in SPEC.md's rules, written out again in src/grammar.stet (a line),
+The proofs compare the code with SPEC.md's rules, written out again in src/grammar.stet (a line),
 src/validity.stet (R10), src/terms.stet (tracing and weights) and src/wording.stet (the reports). A
 misreading of SPEC.md that's in both those and the code would pass, so the tests check examples too.
 
