@@ -168,6 +168,10 @@ fn outcomes_of_saving(query: Str, before: Str, after: Str) -> List<CommandResult
   }
 }
 
+// A run's first two operations open the file and look at it. Until then, it can't tell a half-saved
+// journal from one at rest.
+const opening_operations = 2
+
 // A comment that makes a journal take several reads.
 const padding = "#".repeat(20_000) + "\n"
 
@@ -182,6 +186,19 @@ test "correcting the journal during a run doesn't lose a delivery" with scenario
     outcomes = outcomes_of_saving("back L", journal_through("A"), journal_through("B"))
     expect outcomes.size > 3
     for outcome in outcomes { expect [found, failure(3, "unreadable")].has(outcome) }
+  })
+}
+
+test "a correction that's half done doesn't clear an affected lot" with scenarios {
+  start = journal_of(["bin A", "bin B"]) + padding
+  before = start + journal_of(["receive D A 1", "pack A L 5", "dispatch L Ash 5"])
+  half_done = start + journal_of(["receive D B 1", "pack A L 5", "dispatch L Ash 5"])
+  query = each("why D L", "recall D")
+  with_tool(() => {
+    allowed = [run_command(query, input: before), failure(3, "unreadable")]
+    outcomes = outcomes_of_saving(query, before, half_done)
+    expect outcomes.size > 3
+    for outcome in outcomes[opening_operations..] { expect allowed.has(outcome) }
   })
 }
 
@@ -212,12 +229,10 @@ test "whenever the journal changes, an answer comes from one whole version of it
     expect outcomes.size > 3 and outcomes[0] == later
 
     for step, outcome in outcomes {
-      // A run's first two operations open the file and look at it. Until then, it can't tell a
-      // half-saved journal from a short one.
       allowed: List<CommandResult> = match change {
         :append => [earlier, later]
         :replace => [earlier, later, refusal]
-        :begin_saving => if step < 2 { [later] } else { [earlier, refusal] }
+        :begin_saving => if step < opening_operations { [later] } else { [earlier, refusal] }
       }
 
       expect allowed.has(outcome)
