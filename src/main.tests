@@ -240,6 +240,96 @@ test "whenever the journal changes, an answer comes from one whole version of it
   })
 }
 
+// A journal that's being written, all of which shows in `recall D`. A correction renames a customer
+// at its start and another at its end, by giving them the next number.
+data Draft {
+  start: Int = 0,
+  end: Int = 0,
+  inserted: Size = 0,
+  appended: Size = 0,
+  is_cut: Bool = false,
+}
+
+fn Draft.text(self) -> Text {
+  head = journal_of(["bin B", "receive D B 1", "pack B L 99000", "dispatch L Ash{@start} 1000"[..]])
+  if @is_cut { return head + padding }
+  head
+    + padding
+    + journal_of(["dispatch L Cole 1000"]).repeat(@inserted)
+    + journal_of(["dispatch L Zed{@end} 1000"[..]]).repeat(1 + @appended)
+}
+
+fn Draft.is_whole(self) -> Bool { @start == @end and not @is_cut }
+
+type Write = append | insert | correct | correct_start | correct_end | cut
+
+fn Draft.after(self, write: Write) -> Draft {
+  number = min(@start, @end) + 1
+  restored = Draft { ..self, is_cut: false }
+  match write {
+    :append => Draft { ..restored, appended: @appended + 1 }
+    :insert => Draft { ..restored, inserted: @inserted + 1 }
+    :correct => Draft { ..restored, start: number, end: number }
+    :correct_start => Draft { ..restored, start: number }
+    :correct_end => Draft { ..restored, end: number }
+    :cut => Draft { ..restored, is_cut: true }
+  }
+}
+
+// `delay` is how many file operations the run makes between the previous write and this one.
+data Step { delay: Delay, write: Write }
+type Delay = Int where 1 <= it <= 12
+type Steps = List<Step> where it.size <= 4
+
+// Lets a run go on to its nth file operation from now, and holds it there while `write` runs. It
+// stays there until the caller next waits, so another call can take it further. Returns false if
+// the run ended first.
+fn write_at_operation(n: Int, write: concurrent fn()) -> Bool {
+  written = tasks.Notify.new()
+  (_, reached) = sim.pause_at_file_operation(
+    n,
+    1m,
+    () => written.wait(1m),
+    _ => {
+      _ = tasks.sleep(1s)  // So that each write has a later time.
+      write()
+      written.wake_all()
+    },
+  )
+  reached is not none
+}
+
+// Takes the steps while `recall D` is reading a draft, and judges its outcome.
+fn expect_whole_version(steps: [Step]) {
+  var draft = Draft {}
+  original = draft.text()
+  write_file("live", original)
+  process = start_command("recall D live")
+  expect write_at_operation(opening_operations, () => {})
+
+  var answerable: List<Text> = [original]
+  for step in steps {
+    draft = draft.after(step.write)
+    text = draft.text()
+    if not write_at_operation(step.delay, () => write_file("live", text)) { break }
+
+    // Nothing need tell an unfinished draft like this from a file that gained whole lines.
+    seems_appended = text.size > original.size and text.ends_with("\n")
+    if draft.is_whole() or seems_appended { answerable.push(text) }
+  }
+
+  exit_code = process.wait_for_exit(1m) else panic("the run never waits")
+  outcome = CommandResult { exit_code, stdout: process.stdout(), stderr: process.stderr() }
+  var allowed = answerable.map(text => run_command("recall D", input: text))
+  if steps.any(step => step.write != :append) { allowed.push(failure(3, "unreadable")) }
+  expect allowed.has(outcome)
+}
+
+test "however several writes fall in a run, its answer is a whole version's" (steps: Steps)
+    with scenarios {
+  with_tool(() => expect_whole_version(steps))
+}
+
 test "a journal that arrives slowly is read to its end" with scenarios {
   with_tool(() => {
     process = start_command("back L3")
