@@ -89,8 +89,10 @@ fn read_one_version(file: io.File) -> List<u8> {
   bytes = file.reader().read_all()
   if opened.kind != :file or file.stat() == opened { return bytes }
 
+  // A file that was written but hasn't grown may be half corrected, even if it reads the same
+  // twice.
   latest = file.read_all()
-  if latest.size < opened.size or not latest.starts_with(bytes) { fail file.error(:changed) }
+  if latest.size <= opened.size or not latest.starts_with(bytes) { fail file.error(:changed) }
   latest
 }
 
