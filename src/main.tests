@@ -1,4 +1,5 @@
 // These tests run the real main on a simulated machine.
+import file_details
 import sim
 import tasks
 import server/scenarios {
@@ -150,9 +151,30 @@ test "a disk that fails partway gives no answer from part of the journal" with s
   })
 }
 
+// Saves over the file "live" in place, and may then put its modification time back.
+fn save(text: Str, keeps_time: Bool) {
+  main_host()
+    .run_function(
+      () => {
+        earlier = file_details.metadata_of(io.open("live"))
+        write_file("live", text)
+        if keeps_time {
+          file_details.set_times("live", earlier.modified, earlier.accessed)
+        }
+      } catch _ {
+        panic("the disk has no faults")
+      }
+    )
+}
+
 // Runs the query once for each of its file operations, saving `after` over `before` just ahead of
 // that operation. Returns the outcomes, from the earliest save to the latest.
-fn outcomes_of_saving(query: Str, before: Str, after: Str) -> List<CommandResult> {
+fn outcomes_of_saving(
+  query: Str,
+  before: Str,
+  after: Str,
+  keeps_time: Bool = false,
+) -> List<CommandResult> {
   var outcomes = List<CommandResult>()
   loop {
     write_file("live", before)
@@ -161,7 +183,7 @@ fn outcomes_of_saving(query: Str, before: Str, after: Str) -> List<CommandResult
       outcomes.size + 1,
       1m,
       () => run_command("{query} live"),
-      _ => write_file("live", after),
+      _ => save(after, keeps_time),
     )
     if saved is none { return outcomes }
     outcomes.push(outcome)
@@ -199,6 +221,26 @@ test "a correction that's half done doesn't clear an affected lot" with scenario
     outcomes = outcomes_of_saving(query, before, half_done)
     expect outcomes.size > 3
     for outcome in outcomes[opening_operations..] { expect allowed.has(outcome) }
+  })
+}
+
+fn journal_receiving(first: Str, second: Str) -> Text {
+  journal_of(["bin B", "receive {first} B 1"])
+    + padding
+    + journal_of(["pack B L 5", "receive {second} B 1", "pack B L 5"])
+}
+
+test "a save that keeps the size and the modification time isn't mixed in" with scenarios {
+  with_tool(() => {
+    allowed = [
+      printed(["lot L", "delivery D1 line 4", "delivery E1 line 6", "total deliveries 2"]),
+      printed(["lot L", "delivery D2 line 4", "delivery E2 line 6", "total deliveries 2"]),
+      failure(3, "unreadable"),
+    ]
+    before = journal_receiving("D1", "E1")
+    outcomes = outcomes_of_saving("back L", before, journal_receiving("D2", "E2"), keeps_time: true)
+    expect outcomes.size > 3
+    for outcome in outcomes { expect allowed.has(outcome) }
   })
 }
 

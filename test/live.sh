@@ -53,3 +53,17 @@ expect() {
 } > original
 half_correction() { overwrite 'receive D A' 'receive D B'; }
 expect 'why D L' half_correction '3 unreadable'
+
+{
+  events 'bin B' 'receive D1 B 1'
+  cat comments
+  events 'pack B L 5' 'receive E1 B 1' 'pack B L 5'
+} > original
+hidden_save() {
+  touch -r journal times
+  overwrite D1 D2
+  overwrite E1 E2
+  touch -r times journal
+}
+saved=$(sed 's/\([DE]\)1/\12/' original | "$PROGRAM" back L)
+expect 'back L' hidden_save "0 $saved" '3 unreadable'
