@@ -153,18 +153,12 @@ test "a disk that fails partway gives no answer from part of the journal" with s
 
 // Saves over the file "live" in place, and may then put its modification time back.
 fn save(text: Str, keeps_time: Bool) {
-  main_host()
-    .run_function(
-      () => {
-        earlier = file_details.metadata_of(io.open("live"))
-        write_file("live", text)
-        if keeps_time {
-          file_details.set_times("live", earlier.modified, earlier.accessed)
-        }
-      } catch _ {
-        panic("the disk has no faults")
-      }
-    )
+  host = main_host()
+  earlier = host.run_function(() => file_details.metadata_of(io.open("live")))
+  write_file("live", text)
+  if keeps_time {
+    host.run_function(() => file_details.set_times("live", earlier.modified, earlier.accessed))
+  }
 }
 
 // Runs the query once for each of its file operations, saving `after` over `before` just ahead of
@@ -319,7 +313,7 @@ fn Draft.after(self, write: Write) -> Draft {
 }
 
 // `delay` is how many file operations the run makes between the previous write and this one.
-data Step { delay: Delay, write: Write }
+data Step { delay: Delay, write: Write, keeps_time: Bool = false }
 type Delay = Int where 1 <= it <= 12
 type Steps = List<Step> where it.size <= 4
 
@@ -353,7 +347,7 @@ fn expect_whole_version(steps: [Step]) {
   for step in steps {
     draft = draft.after(step.write)
     text = draft.text()
-    if not write_at_operation(step.delay, () => write_file("live", text)) { break }
+    if not write_at_operation(step.delay, () => save(text, step.keeps_time)) { break }
 
     // Nothing need tell an unfinished draft like this from a file that gained whole lines.
     seems_appended = text.size > original.size and text.ends_with("\n")
@@ -370,6 +364,29 @@ fn expect_whole_version(steps: [Step]) {
 test "however several writes fall in a run, its answer is a whole version's" (steps: Steps)
     with scenarios {
   with_tool(() => expect_whole_version(steps))
+}
+
+// Changes the file's bytes and none of its times, as a write through a memory mapping can.
+fn save_unseen(draft: Draft) {
+  main_host().edit_disk(disk => disk.files["live"] = draft.text().into_bytes())
+}
+
+test "a save that changes none of the file's times isn't mixed in" with scenarios {
+  versions = [Draft {}, Draft {}.after(:correct)]
+  operation = each(1..=20)
+  with_tool(() => {
+    save_unseen(versions[0])
+    (outcome, saved) = sim.pause_at_file_operation(
+      operation,
+      1m,
+      () => run_command("recall D live"),
+      _ => save_unseen(versions[1]),
+    )
+    if operation == 20 { expect saved is none }  // So no operation was left out.
+
+    answers = versions.map(draft => run_command("recall D", input: draft.text()))
+    expect answers.has(outcome) or outcome == failure(3, "unreadable")
+  })
 }
 
 test "a journal that arrives slowly is read to its end" with scenarios {
