@@ -3,8 +3,10 @@
 // This is the only module that reads or writes anything.
 must not panic
 
+import file_details
 import io
 import system { Setting }
+import unix { Metadata }
 import ./journal { BadLine }
 import ./reports { Query, Unknown }
 import ./syntax
@@ -77,23 +79,102 @@ fn read_journal(path: Setting?) -> List<u8> {
   if io.open_stdin() is some(file) { read_one_version(file) } else { io.read_stdin() }
 }
 
-// Fails if the file changes meanwhile, unless it's only appended to. Starting again, as
+const piece_size = 65_536
+
+// A reading is only repeated if a write lands in it. A writer that never stops mustn't hold up the
+// run, so there's a last one.
+const max_readings = 8
+
+// Fails if the file is written meanwhile, unless it's only appended to. Starting again, as
 // `File.read_all` does by itself, would often find a save that's half done.
 fn read_one_version(file: io.File) -> List<u8> {
-  claim if succeeds {
-    (any io.Reader.read_all returned bytes { result == bytes })
-      or any io.File.read_all returned bytes { result == bytes }
+  // A file that stays the same is returned whole.
+  claim every contents: List<u8> {
+    if succeeds and io.holds(file.name, contents) { result == contents }
   }
 
-  opened = file.stat()
-  bytes = file.reader().read_all()
-  if opened.kind != :file or file.stat() == opened { return bytes }
+  // What's returned was found in the file a second time, unless it came through a stream.
+  claim if succeeds {
+    (any begins_with(_, bytes) returned true { result == bytes })
+      or (any file_details.metadata_of returned opened { opened.kind != :file })
+  }
 
-  // A file that was written but hasn't grown may be half corrected, even if it reads the same
-  // twice.
-  latest = file.read_all()
-  if latest.size <= opened.size or not latest.starts_with(bytes) { fail file.error(:changed) }
-  latest
+  opened = file_details.metadata_of(file)
+  if opened.kind != :file { return file.read_all() }
+
+  var bytes = List<u8>(), previous = opened
+  for _ in 0..max_readings {
+    read_to_end(file, edit bytes)
+
+    // A write needn't change any of the file's times, so the bytes are always compared.
+    if not begins_with(file, bytes) { break }
+    latest = file_details.metadata_of(file)
+    if not was_written(opened, latest) { return bytes }
+    if bytes.size < opened.size or latest.size < bytes.size { break }
+
+    // A file that was written but hasn't grown may be half corrected, though it read the same
+    // twice.
+    if bytes.size > opened.size { return bytes }
+
+    // An append may have come after the end was read.
+    if not was_written(previous, latest) { break }
+    previous = latest
+  }
+
+  fail file.error(:changed)
+}
+
+// A writer can put `modified` back, but not `changed`. That moves for a new mode, owner or link
+// too, which leaves the bytes alone, as does saving another file under this one's name.
+fn was_written(earlier: Metadata, later: Metadata) -> Bool {
+  has_same_details = (earlier.mode, earlier.user, earlier.group, earlier.links)
+    == (later.mode, later.user, later.group, later.links)
+  earlier.size != later.size
+    or earlier.modified != later.modified
+    or (earlier.changed != later.changed and has_same_details)
+}
+
+// Adds the rest of the file to `bytes`, which are those that have been read from it so far.
+fn read_to_end(file: io.File, edit bytes: List<u8>) {
+  claim every contents: List<u8> {
+    if succeeds and io.holds(file.name, contents) and (old bytes).is_prefix_of(contents) {
+      bytes == contents
+    }
+  }
+
+  var piece = List.filled(piece_size, u8(0))
+  loop {
+    invariant every contents: List<u8> {
+      if io.holds(file.name, contents) and (old bytes).is_prefix_of(contents) {
+        bytes.is_prefix_of(contents)
+      }
+    }
+
+    count = file.read_at(bytes.size, edit piece)
+    bytes.extend(piece[..count])
+    if count < piece.size { return }
+  }
+}
+
+// Reads a piece at a time, so that the journal isn't held twice.
+fn begins_with(file: io.File, bytes: [u8]) -> Bool {
+  claim every contents: List<u8> {
+    if succeeds and io.holds(file.name, contents) { result == bytes.is_prefix_of(contents) }
+  }
+
+  var start = 0
+  while start < bytes.size {
+    invariant 0 <= start <= bytes.size
+    invariant every contents: List<u8> {
+      if io.holds(file.name, contents) { bytes[..start].is_prefix_of(contents) }
+    }
+
+    end = min(start + piece_size, bytes.size)
+    if file.read_exact(start, end - start) != bytes[start..end] { return false }
+    start = end
+  }
+
+  true
 }
 
 fn run() {

@@ -189,7 +189,7 @@ fn outcomes_of_saving(
 const opening_operations = 2
 
 // A comment that makes a journal take several reads.
-const padding = "#".repeat(20_000) + "\n"
+const padding = "#".repeat(2 * piece_size) + "\n"
 
 // D reaches L whichever bin it is, but not in one version's start joined to another's end.
 fn journal_through(bin: Str) -> Text {
@@ -210,9 +210,10 @@ test "a correction that's half done doesn't clear an affected lot" with scenario
   before = start + journal_of(["receive D A 1", "pack A L 5", "dispatch L Ash 5"])
   half_done = start + journal_of(["receive D B 1", "pack A L 5", "dispatch L Ash 5"])
   query = each("why D L", "recall D")
+  keeps_time = each(false, true)
   with_tool(() => {
     allowed = [run_command(query, input: before), failure(3, "unreadable")]
-    outcomes = outcomes_of_saving(query, before, half_done)
+    outcomes = outcomes_of_saving(query, before, half_done, keeps_time)
     expect outcomes.size > 3
     for outcome in outcomes[opening_operations..] { expect allowed.has(outcome) }
   })
@@ -386,6 +387,32 @@ test "a save that changes none of the file's times isn't mixed in" with scenario
 
     answers = versions.map(draft => run_command("recall D", input: draft.text()))
     expect answers.has(outcome) or outcome == failure(3, "unreadable")
+  })
+}
+
+type Handling = protect | give_away | link | remove | supersede
+
+fn handle(handling: Handling) {
+  match handling {
+    :protect => file_details.chmod("live", 0o400)
+    :give_away => file_details.chown("live", 7, 7)
+    :link => file_details.make_hard_link("live", "backup")
+    :remove => io.remove("live")
+    :supersede => io.save("live", mill_with_customers)
+  }
+}
+
+test "a journal that's handled during a run, but not written, is answered" with scenarios {
+  handling = each(Handling.all)
+  with_tool(() => {
+    write_file("live", mill)
+    process = start_command("check live")
+    host = main_host()
+    expect write_at_operation(
+      opening_operations + 1,
+      () => host.run_function(() => handle(handling)),
+    )
+    expect process.wait_for_exit(1m) == 0 and process.stdout() == "ok 10 events\n"
   })
 }
 
