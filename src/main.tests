@@ -239,6 +239,18 @@ test "a save that keeps the size and the modification time isn't mixed in" with 
   })
 }
 
+test "a line that's half appended is neither counted nor blamed" with scenarios {
+  before = journal_of(["bin B", "receive D B 1", "pack B L 3000"]) + padding
+  line = journal_of(["dispatch L Ash 1000"])
+  late_bytes = each(2, 12)
+  with_tool(() => {
+    allowed = [run_command("recall D", input: before), failure(3, "unreadable")]
+    outcomes = outcomes_of_saving("recall D", before, before + line[..line.size - late_bytes])
+    expect outcomes.size > 3
+    for outcome in outcomes[opening_operations..] { expect allowed.has(outcome) }
+  })
+}
+
 // What another program does to the journal. A save that has only begun leaves its first lines.
 type Change = append | replace | begin_saving
 

@@ -67,3 +67,13 @@ hidden_save() {
 }
 saved=$(sed 's/\([DE]\)1/\12/' original | "$PROGRAM" back L)
 expect 'back L' hidden_save "0 $saved" '3 unreadable'
+
+{
+  events 'bin B' 'receive D B 1' 'pack B L 3000'
+  cat comments
+} > original
+half_line() { events 'dispatch L Ash 1000' | head -c "-$late" >> journal; }
+for late in 2 12; do expect 'recall D' half_line '3 unreadable'; done
+
+whole_line() { events 'dispatch L Ash 1000' >> journal; }
+expect check whole_line '0 ok 4 events'
