@@ -296,32 +296,46 @@ data Draft {
   end: Int = 0,
   inserted: Size = 0,
   appended: Size = 0,
+  late_bytes: Size = 0,  // How much of the last line is still to come.
   is_cut: Bool = false,
 }
 
 fn Draft.text(self) -> Text {
   head = journal_of(["bin B", "receive D B 1", "pack B L 99000", "dispatch L Ash{@start} 1000"[..]])
   if @is_cut { return head + padding }
-  head
+  text = head
     + padding
     + journal_of(["dispatch L Cole 1000"]).repeat(@inserted)
     + journal_of(["dispatch L Zed{@end} 1000"[..]]).repeat(1 + @appended)
+  text[..text.size - @late_bytes]
 }
 
-fn Draft.is_whole(self) -> Bool { @start == @end and not @is_cut }
+fn Draft.is_whole(self) -> Bool { @start == @end and @late_bytes == 0 and not @is_cut }
 
-type Write = append | insert | correct | correct_start | correct_end | cut
+type Write =
+  | append
+  | append_part(LateBytes)
+  | insert
+  | correct
+  | correct_start
+  | correct_end
+  | cut
+  | finish
+
+type LateBytes = Int where 1 <= it <= 37
 
 fn Draft.after(self, write: Write) -> Draft {
   number = min(@start, @end) + 1
-  restored = Draft { ..self, is_cut: false }
+  restored = Draft { ..self, late_bytes: 0, is_cut: false }
   match write {
     :append => Draft { ..restored, appended: @appended + 1 }
+    :append_part(late_bytes) => Draft { ..restored, appended: @appended + 1, late_bytes }
     :insert => Draft { ..restored, inserted: @inserted + 1 }
     :correct => Draft { ..restored, start: number, end: number }
     :correct_start => Draft { ..restored, start: number }
     :correct_end => Draft { ..restored, end: number }
     :cut => Draft { ..restored, is_cut: true }
+    :finish => restored
   }
 }
 
