@@ -80,12 +80,9 @@ fn read_journal(path: Setting?) -> List<u8> {
 }
 
 const piece_size = 65_536
+const page_size = 4096
 
-// A reading is only repeated if a write lands in it. A writer that never stops mustn't hold up the
-// run, so there's a last one.
-const max_readings = 8
-
-// Fails if the file is written meanwhile, unless it's only appended to. Starting again, as
+// Fails if the file is written meanwhile, unless it only gains whole lines. Starting again, as
 // `File.read_all` does by itself, would often find a save that's half done.
 fn read_one_version(file: io.File) -> List<u8> {
   // A file that stays the same is returned whole.
@@ -93,17 +90,21 @@ fn read_one_version(file: io.File) -> List<u8> {
     if succeeds and io.holds(file.name, contents) { result == contents }
   }
 
-  // What's returned was found in the file a second time, unless it came through a stream.
+  // What's returned was found in the file a second time, unless it came through a stream. Only an
+  // unfinished last line is ever left out.
   claim if succeeds {
-    (any begins_with(_, bytes) returned true { result == bytes })
-      or (any file_details.metadata_of returned opened { opened.kind != :file })
+    (any file_details.metadata_of returned opened { opened.kind != :file })
+      or any begins_with(_, bytes) returned true {
+        result == bytes or is_whole_lines_of(result, bytes)
+      }
   }
 
   opened = file_details.metadata_of(file)
   if opened.kind != :file { return file.read_all() }
 
-  var bytes = List<u8>(), previous = opened
-  for _ in 0..max_readings {
+  // The second turn is for an append that comes just after the end was read.
+  var bytes = List<u8>()
+  for _ in 0..2 {
     read_to_end(file, edit bytes)
 
     // A write needn't change any of the file's times, so the bytes are always compared.
@@ -112,16 +113,32 @@ fn read_one_version(file: io.File) -> List<u8> {
     if not was_written(opened, latest) { return bytes }
     if bytes.size < opened.size or latest.size < bytes.size { break }
 
-    // A file that was written but hasn't grown may be half corrected, though it read the same
-    // twice.
-    if bytes.size > opened.size { return bytes }
-
-    // An append may have come after the end was read.
-    if not was_written(previous, latest) { break }
-    previous = latest
+    if end_of_appended_lines(bytes, opened.size) is some(end) {
+      bytes.truncate(end)
+      return bytes
+    }
   }
 
   fail file.error(:changed)
+}
+
+spec fn is_whole_lines_of(lines: [u8], bytes: [u8]) -> Bool {
+  lines.is_prefix_of(bytes) and lines.last() == '\n' and not bytes[lines.size..].has('\n')
+}
+
+// Returns where the last whole line ends in a file that was written since it had `old_size` bytes.
+// Returns none unless appending whole lines could have left it like this, since it may then be half
+// corrected or half saved.
+fn end_of_appended_lines(bytes: [u8], old_size: Int) -> Size? {
+  claim if result is some(end) {
+    old_size <= end <= bytes.size and is_whole_lines_of(bytes[..end], bytes)
+  }
+
+  end = 1 + try bytes.find_last('\n')
+  if bytes.size <= old_size or end < old_size { return none }
+
+  // Even one write of whole lines reaches a file a page at a time, so a reader can see part of it.
+  if end == bytes.size or bytes.size % page_size == 0 { end } else { none }
 }
 
 // A writer can put `modified` back, but not `changed`. That moves for a new mode, owner or link

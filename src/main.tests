@@ -265,7 +265,7 @@ test "whenever the journal changes, an answer comes from one whole version of it
   start = lines[..cut].map(line => "{line}\n").join("") + padding
   whole = start + lines[cut..].join("\n")
   (before, after) = match change {
-    :append => (start, whole)
+    :append => (start, whole + "\n")
     :replace => (whole, padding + random_mill(other_seed, 64).lines.join("\n"))
     :begin_saving => (whole, start)
   }
@@ -314,6 +314,7 @@ fn Draft.is_whole(self) -> Bool { @start == @end and @late_bytes == 0 and not @i
 
 type Write =
   | append
+  | append_to_page  // Appends whole lines in one write, which has only reached a page's end.
   | append_part(LateBytes)
   | insert
   | correct
@@ -329,6 +330,10 @@ fn Draft.after(self, write: Write) -> Draft {
   restored = Draft { ..self, late_bytes: 0, is_cut: false }
   match write {
     :append => Draft { ..restored, appended: @appended + 1 }
+    :append_to_page => {
+      longer = Draft { ..restored, appended: @appended + 120 }
+      Draft { ..longer, late_bytes: longer.text().size % 4096 }
+    }
     :append_part(late_bytes) => Draft { ..restored, appended: @appended + 1, late_bytes }
     :insert => Draft { ..restored, inserted: @inserted + 1 }
     :correct => Draft { ..restored, start: number, end: number }
@@ -362,8 +367,9 @@ fn write_at_operation(n: Int, write: concurrent fn()) -> Bool {
   reached is not none
 }
 
-// Takes the steps while `recall D` is reading a draft, and judges its outcome.
-fn expect_whole_version(steps: [Step]) {
+// Takes the steps while `recall D` is reading a draft, and judges its outcome. Returns that
+// outcome.
+fn expect_whole_version(steps: [Step]) -> CommandResult {
   var draft = Draft {}
   original = draft.text()
   write_file("live", original)
@@ -377,20 +383,54 @@ fn expect_whole_version(steps: [Step]) {
     if not write_at_operation(step.delay, () => save(text, step.keeps_time)) { break }
 
     // Nothing need tell an unfinished draft like this from a file that gained whole lines.
-    seems_appended = text.size > original.size and text.ends_with("\n")
-    if draft.is_whole() or seems_appended { answerable.push(text) }
+    seems_appended = text.size > original.size and (text.ends_with("\n") or text.size % 4096 == 0)
+    if draft.is_whole() or seems_appended { answerable.push(text.cut_last('\n').0) }
   }
 
   exit_code = process.wait_for_exit(1m) else panic("the run never waits")
   outcome = CommandResult { exit_code, stdout: process.stdout(), stderr: process.stderr() }
   var allowed = answerable.map(text => run_command("recall D", input: text))
-  if steps.any(step => step.write != :append) { allowed.push(failure(3, "unreadable")) }
+  if steps.any(step => step.write is not :append | :append_to_page) {
+    allowed.push(failure(3, "unreadable"))
+  }
+
   expect allowed.has(outcome)
+  outcome
 }
 
 test "however several writes fall in a run, its answer is a whole version's" (steps: Steps)
     with scenarios {
-  with_tool(() => expect_whole_version(steps))
+  with_tool(() => { _ = expect_whole_version(steps) })
+}
+
+test "a line that's finished during the reading is counted" with scenarios {
+  begin = Step { delay: 1, write: :append_part(each(1, 2, 12)) }
+  finish = Step { delay: each(1..=6), write: :finish }
+  with_tool(() => {
+    expect expect_whole_version([begin, finish]).stdout.contains("customer Zed0 lots 1 out 2000")
+  })
+}
+
+test "an append that has reached a page's end loses no line that was there" with scenarios {
+  (before, expected) =
+    each((mill, printed(["ok 10 events"])), (mill.trim_end(), failure(3, "unreadable")))
+  with_tool(() => {
+    expect outcomes_of_saving("check", before, before.pad_end(4096))[opening_operations] == expected
+  })
+}
+
+test "a writer that never ends its line doesn't hold up a run" with scenarios {
+  with_tool(() => {
+    write_file("live", mill)
+    process = start_command("check live")
+    var count = 1
+    while write_at_operation(3, () => write_file("live", mill + "#".repeat(count))) {
+      count += 1
+      expect count < 100
+    }
+
+    expect process.wait_for_exit(1m) == 3
+  })
 }
 
 // Changes the file's bytes and none of its times, as a write through a memory mapping can.
