@@ -81,6 +81,54 @@ test "a bad line is reported by its number" with scenarios {
   })
 }
 
+const packing = journal_of(["bin B", "receive D B 1", "pack B L 3000"])
+const dispatch = "2024-03-01T08:00 dispatch L Ash 1000"
+
+test "a comment that's ended by CR alone doesn't swallow a dispatch" with scenarios {
+  with_tool(() => {
+    write_file("j.txt", "{packing}# note\r{dispatch}\n")
+    expect run_command("recall D j.txt") == failure(4, "line 4: stray-cr")
+    expect run_command("check", input: "# March\n{packing}{dispatch}\n".replace("\n", "\r"))
+      == failure(4, "line 1: stray-cr")
+  })
+}
+
+test "a stray CR is reported in its turn, and only in a comment" with scenarios {
+  repeat = journal_of(["bin B"])
+  with_tool(() => {
+    expect run_command("forward D9", input: "{packing}\n \t# note\r\r\n{repeat}")
+      == failure(4, "line 5: stray-cr")
+    expect run_command("check", input: "{packing}{repeat}# note\r{dispatch}\n")
+      == failure(4, "line 4: bin-exists")
+    expect run_command("check", input: "{packing.trim_end()}\r{dispatch}\n")
+      == failure(4, "line 3: extra")
+  })
+}
+
+test "a comment may end in CR LF, and a last line needs no LF" with scenarios {
+  recalled = printed([
+    "delivery D",
+    "lot L line 3 packed 3000 reworked 0 destroyed 0 out 1000 stock 2000",
+    "bin B line 2",
+    "customer Ash lots 1 out 1000",
+    "sent L first 2024-03-01T08:00 last 2024-03-01T08:00 dispatched 1000 returned 0 out 1000",
+    "total lots 1 bins 1 customers 1 packed 3000 reworked 0 destroyed 0 out 1000 stock 2000",
+  ])
+  with_tool(() => {
+    input = "{packing}# note\n{dispatch}\n".replace("\n", "\r\n") + "# end of day\r"
+    expect run_command("recall D", input: input) == recalled
+    write_file("j.txt", packing + dispatch)
+    expect run_command("recall D j.txt") == recalled
+  })
+}
+
+test "an event that's appended to a comment with no LF is part of it" with scenarios {
+  with_tool(() => {
+    write_file("j.txt", "{packing}# end of day{dispatch}\n")
+    expect run_command("check j.txt") == printed(["ok 3 events"])
+  })
+}
+
 // Returns a journal in which Ash has 300 of L1's 500 kg, followed by these events from line 6 on.
 fn after_dispatch(events: [Str]) -> Text {
   journal_of(["bin B", "receive D1 B 900", "pack B L1 500", "pack B L2 100", "dispatch L1 Ash 300"])
