@@ -83,6 +83,11 @@ pub fn parse(bytes: [u8]) -> Journal {
   // No event is dropped, repeated, made up or altered.
   claim if succeeds { are_events_of(result.events, lines, lines.size) }
 
+  // An editor may show a CR as a line break, so no event can hide behind one in any kind of line.
+  claim if succeeds {
+    every text in lines { not text.has('\r') }
+  }
+
   // R10: a journal is refused only for a bad line. Those before it make a good journal, so it's
   // the first.
   claim if fails BadLine(bad) {
