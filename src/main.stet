@@ -85,9 +85,9 @@ const page_size = 4096
 // Fails if the file is written meanwhile, unless it only gains whole lines. Starting again, as
 // `File.read_all` does by itself, would often find a save that's half done.
 fn read_one_version(file: io.File) -> List<u8> {
-  // A file that stays the same is returned whole.
-  claim every contents: List<u8> {
-    if succeeds and io.holds(file.name, contents) { result == contents }
+  // A file at rest is returned whole.
+  claim every contents: List<u8>, metadata: Metadata {
+    if succeeds and is_at_rest(file.name, contents, metadata) { result == contents }
   }
 
   // What's returned was found in the file a second time, unless it came through a stream. Only an
@@ -120,6 +120,15 @@ fn read_one_version(file: io.File) -> List<u8> {
   }
 
   fail file.error(:changed)
+}
+
+// Whether every read has agreed with `contents`, and every look with this size and these times.
+spec fn is_at_rest(name: Str, contents: [u8], metadata: Metadata) -> Bool {
+  io.holds(name, contents) and every file_details.metadata_of returned seen {
+    seen.size == metadata.size
+      and seen.modified == metadata.modified
+      and seen.changed == metadata.changed
+  }
 }
 
 spec fn is_whole_lines_of(lines: [u8], bytes: [u8]) -> Bool {
