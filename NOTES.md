@@ -28,20 +28,19 @@
     each, and exactly the customers ever dispatched those lots (P8).
 11. A dispatch, a return or a destroy changes nothing that `forward`, `back` or `why` finds (R11).
     On a journal without them or a relabel, those commands and `check` answer as they did before
-    there were any.
+    there were any, apart from `stray-cr`.
 12. A relabel makes and loses no flour. FROM's stock falls by exactly what TO's rises, and no other
     lot's weights or customer's out change (P9). Nor does any bin (R13).
-13. A journal with no relabel answers as it did before there were any.
+13. A journal with no relabel answers as it did before there were any, apart from `stray-cr`.
+14. No journal with a CR inside a line gets an answer (P10).
 
 ## Other rules that a user would notice
 - A failure's line is only the word that SPEC.md gives, as in `usage` or `line 7: no-bin`.
 - Relabelled flour counts in both lots' packed, as reworked flour that's packed again does. So a
   total's packed can be more than was ever bagged, and its reworked is larger by as much.
 - A journal needs no closing line, so one that's cut short is answered as if it were whole.
-- A CR inside a line doesn't end it, and isn't refused for its own sake. So a journal whose lines
-  end in CR alone, and whose first is a comment, is one long comment.
 - A journal file may be appended to while it's being read. If it's rewritten or cut meanwhile, the
   run answers from one whole version or fails with `unreadable`, and can be tried again.
 - There are no options, so `--help` is a `usage` failure, and a FILE may start with a dash.
-- A comment may hold any bytes, even ones that aren't UTF-8.
+- A comment needn't be UTF-8.
 - A byte-order mark isn't skipped: it is part of the first field, so line 1 fails with `time`.

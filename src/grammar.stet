@@ -2,7 +2,7 @@
 // program's, so that a slip in the code can't change what's claimed of it.
 import ./events { Action, Event }
 
-spec fn is_blank(byte: u8) -> Bool { byte == ' ' or byte == '\t' }
+pub spec fn is_blank(byte: u8) -> Bool { byte == ' ' or byte == '\t' }
 spec fn is_digit(byte: u8) -> Bool { '0' <= byte <= '9' }
 spec fn is_letter(byte: u8) -> Bool { 'a' <= byte <= 'z' or 'A' <= byte <= 'Z' }
 
@@ -22,10 +22,14 @@ pub spec fn fields_of(text: [u8]) -> List<List<u8>> {
   [text[..end]] + fields_of(text[end..])
 }
 
-// Whether the line is blank or a comment.
-pub spec fn is_skipped(text: [u8]) -> Bool {
+spec fn is_comment(text: [u8]) -> Bool {
   fields = fields_of(text)
-  fields.size == 0 or fields[0].first() == '#'
+  fields.size > 0 and fields[0].first() == '#'
+}
+
+// Whether the line is blank, or a comment with no CR.
+pub spec fn is_skipped(text: [u8]) -> Bool {
+  fields_of(text).size == 0 or (is_comment(text) and not text.has('\r'))
 }
 
 pub spec fn is_name(field: [u8]) -> Bool {
@@ -92,7 +96,7 @@ spec fn field_count(verb: [u8]) -> Int? {
   }
 }
 
-// R10, 1 to 6: the first word that applies to the fields of a line that isn't skipped.
+// R10, 1 to 6: the first word that applies to the fields of an event's line.
 pub spec fn malformed_word(fields: [List<u8>]) -> Str? {
   if fields.size == 0 or not is_time(fields[0]) { return "time" }
   if fields.size == 1 { return "missing" }
@@ -104,6 +108,12 @@ pub spec fn malformed_word(fields: [List<u8>]) -> Str? {
   if fields[1] == "destroy" and not is_kg(fields[3]) { return "kg" }
   if fields[1] == "clean" and fields[3] != "complete" and fields[3] != "partial" { return "mode" }
   none
+}
+
+// R10's word for a line that's bad whatever comes before it.
+pub spec fn syntax_word(text: [u8]) -> Str? {
+  if is_skipped(text) { return none }
+  if is_comment(text) { "stray-cr" } else { malformed_word(fields_of(text)) }
 }
 
 spec fn says_transfer(fields: [List<u8>], verb: Str, source: Str, target: Str, kg: Int) -> Bool {

@@ -882,6 +882,7 @@ table Mistake | word: Str    | line: Str {
   bad_name    | "name"       | "2024-03-01T08:00 bin _"
   kg          | "kg"         | "2024-03-01T08:00 receive a a 0"
   mode        | "mode"       | "2024-03-01T08:00 clean a full"
+  stray_cr    | "stray-cr"   | "# note\r2024-03-01T08:00 bin new"
   order       | "order"      | "2024-03-01T07:59 bin new"
   same_bin    | "same-bin"   | "2024-03-01T08:00 move a a 1"
   same_lot    | "same-lot"   | "2024-03-01T08:00 relabel a a 1"

@@ -5,7 +5,7 @@ import time
 import ./events { Action, Cleanout, Kg }
 import ./grammar {
   day_of, fields_of, hour_of, is_kg, is_name, is_skipped, is_time, malformed_word, minute_of,
-  month_of, precedes, says, time_field, year_of,
+  month_of, precedes, says, syntax_word, time_field, year_of,
 }
 
 const max_name_size = 64
@@ -15,16 +15,24 @@ const name_bytes = ascii_set_where(c => c is 'a'..='z' | 'A'..='Z' | '0'..='9' |
 // The longest event has five fields, so a sixth is enough to show that a line has too many.
 const max_fields_needed = 6
 
-// Each case's name is the word that R10 reports.
-pub type Malformed = time | missing | verb | extra | name | kg | mode
+pub table Malformed | word: Str {
+  time              | "time"
+  missing           | "missing"
+  verb              | "verb"
+  extra             | "extra"
+  name              | "name"
+  kg                | "kg"
+  mode              | "mode"
+  stray_cr          | "stray-cr"
+}
 
 pub data Entry { time: Moment, action: Action }
 
 // Returns none for a blank line or a comment. `line` comes without its line ending.
 pub fn parse_line(line: [u8]) -> Entry? {
-  spec word = if is_skipped(line) { none } else { malformed_word(fields_of(line)) }
+  spec word = syntax_word(line)
   claim fails == (word is not none)
-  claim if fails Malformed(problem) { word == problem.name }
+  claim if fails Malformed(problem) { word == problem.word }
   claim if succeeds { (result is none) == is_skipped(line) }
   claim if succeeds and result is some(entry) {
     says(fields_of(line), entry.action) and micros_at(time_field(line)) == entry.time.micros()
@@ -32,7 +40,10 @@ pub fn parse_line(line: [u8]) -> Entry? {
 
   fields = leading_fields(line)
   first = try fields.first()
-  if first.starts_with("#") { return none }
+  if first.starts_with("#") {
+    if line.has('\r') { fail Malformed.stray_cr }
+    return none
+  }
 
   moment = parse_time(first) else fail Malformed.time
   verb = fields.get(1) else fail Malformed.missing

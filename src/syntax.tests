@@ -1,6 +1,6 @@
 // Returns R10's word for the line, or "ok" for an event, or "skipped".
 fn verdict(line: [u8]) -> Text {
-  entry = parse_line(line) catch problem { return problem.name }
+  entry = parse_line(line) catch problem { return problem.word }
   if entry is none { "skipped" } else { "ok" }
 }
 
@@ -29,6 +29,11 @@ test "blank lines and comments are skipped" {
   expect verdict(each("", " \t ", "#", "  #a b c d e f g h")) == "skipped"
   expect verdict(['#', 0xff, 0]) == "skipped"
   expect verdict_after_time("bin S1 # a comment can't follow an event") == "extra"
+}
+
+test "a comment may hold any byte but CR" {
+  byte = u8(each(0..256))
+  expect verdict(['#', byte, 'a']) == if byte == '\r' { "stray-cr" } else { "skipped" }
 }
 
 test "a time has one exact form" {

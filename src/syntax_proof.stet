@@ -15,6 +15,32 @@ proof fn field_ends_at_blank(line: [u8], start: Int, end: Int) {
   claim fields_of(line[start..]) == [line[start..end]] + fields_of(line[end..])
 }
 
+// A CR isn't a blank, so it's in some field, and no well-formed field holds one.
+pub proof fn cr_makes_line_bad(line: [u8]) {
+  claim if line.has('\r') { syntax_word(line) is not none }
+
+  cr_is_in_a_field(line)
+  good_fields_hold_no_cr(fields_of(line))
+}
+
+proof fn cr_is_in_a_field(line: [u8]) {
+  decreases line.size
+  claim if line.has('\r') {
+    any field in fields_of(line) { field.has('\r') }
+  }
+
+  if line.size > 0 {
+    end = line.find_where(grammar.is_blank) else line.size
+    cr_is_in_a_field(line[max(end, 1)..])
+  }
+}
+
+proof fn good_fields_hold_no_cr(fields: [List<u8>]) {
+  claim if malformed_word(fields) is none {
+    every field in fields { not field.has('\r') }
+  }
+}
+
 // The TIME in microseconds since 1970, if it's well formed.
 pub spec fn micros_at(field: [u8]) -> Int? {
   if not is_time(field) { return none }

@@ -1,6 +1,6 @@
 // R10's checks that depend on earlier lines, for claims to use. It calls nothing of the program's.
 import ./events { Action, Event }
-import ./grammar { fields_of, is_skipped, malformed_word, precedes, says, time_field }
+import ./grammar { fields_of, is_skipped, precedes, says, syntax_word, time_field }
 import ./terms { customer_out_kg, is_declared, is_packed, is_sent, stock_kg, takes_stock }
 
 spec fn uses_undeclared_bin(earlier: [Event], action: Action) -> Bool {
@@ -41,7 +41,7 @@ pub spec fn conflict_word(earlier: [Event], text: [u8], action: Action) -> Str? 
 // Whether the line is bad after these events, and this is R10's word for it.
 pub spec fn is_bad_line(earlier: [Event], text: [u8], word: Str) -> Bool {
   if is_skipped(text) { return false }
-  if malformed_word(fields_of(text)) is some(malformed) { return word == malformed }
+  if syntax_word(text) is some(malformed) { return word == malformed }
   any action: Action {
     says(fields_of(text), action) and conflict_word(earlier, text, action) == word
   }
