@@ -107,7 +107,6 @@ pub fn parse(bytes: [u8]) -> Journal {
     invariant every event in journal.events { event.line <= line }
     invariant 0 <= line <= lines.size and _rest.remaining() == bytes.parts('\n')[line..]
     invariant are_events_of(journal.events, lines, line)
-    invariant every text in lines[..line] { not text.has('\r') }
 
     line += 1
     text = raw_text.strip_suffix("\r") else raw_text

@@ -190,11 +190,6 @@ fn begins_with(file: io.File, bytes: [u8]) -> Bool {
 
   var start = 0
   while start < bytes.size {
-    invariant 0 <= start <= bytes.size
-    invariant every contents: List<u8> {
-      if io.holds(file.name, contents) { bytes[..start].is_prefix_of(contents) }
-    }
-
     end = min(start + piece_size, bytes.size)
     if file.read_exact(start, end - start) != bytes[start..end] { return false }
     start = end

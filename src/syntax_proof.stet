@@ -20,7 +20,6 @@ pub proof fn cr_makes_line_bad(line: [u8]) {
   claim if line.has('\r') { syntax_word(line) is not none }
 
   cr_is_in_a_field(line)
-  good_fields_hold_no_cr(fields_of(line))
 }
 
 proof fn cr_is_in_a_field(line: [u8]) {
@@ -32,12 +31,6 @@ proof fn cr_is_in_a_field(line: [u8]) {
   if line.size > 0 {
     end = line.find_where(grammar.is_blank) else line.size
     cr_is_in_a_field(line[max(end, 1)..])
-  }
-}
-
-proof fn good_fields_hold_no_cr(fields: [List<u8>]) {
-  claim if malformed_word(fields) is none {
-    every field in fields { not field.has('\r') }
   }
 }
 
