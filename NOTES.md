@@ -1,11 +1,11 @@
 # Notes
 
 ## Open questions about the spec
-1. Does a relabel carry suspect wheat to TO? The ticket on relabelling doesn't say. The bags hold
-   the same flour, so rule 1 below requires it, and SPEC.md's R14 now says so: all of TO is affected
-   by whatever affects FROM at that moment. So a few bags that make up a pallet bring that whole
-   lot, and all its customers, into a recall. As with a rework, bags that were relabelled before
-   FROM became affected pass nothing on. Is that what the owner wants?
+1. May a file that only gains whole lines be `unreadable` once in a while? R15 says no. But an
+   append moves a file's times just before its size, and until then it looks exactly like a
+   half-done correction. If the writer is held up there until the reading ends, the run can't tell
+   which it is without waiting, so rule 7 wins and it refuses. That was 1 run in 3,200 beside busy
+   loggers. Is that acceptable, or may a run wait briefly?
 
 ## Rules that must always hold
 1. No lot that may hold the suspect wheat is left out of a recall, and no lot is recalled unless
@@ -18,8 +18,9 @@
 5. The chain that `why` prints is real: each record takes from where the one before put the wheat,
    with no complete cleanout between them (R9).
 6. A journal with a bad line gives no answer at all, and no run changes the journal (P6).
-7. An answer comes from every event of one version of the journal, and is printed whole. If the
-   journal can't be read to its end or the output is lost, the run fails.
+7. Within R15's three limits, an answer comes from every event of one whole version of the journal,
+   never a mixture or half a line. It's printed whole. If the journal can't be read to its end or
+   the output is lost, the run fails.
 8. A report's weights are R8's sums, and its totals are those of the lines that it lists.
 9. Every kilogram is accounted for. After every line, no stock or out is negative, and a lot's
    packed equals reworked plus destroyed plus out plus stock. In a recall, the customers' outs add
@@ -38,9 +39,12 @@
 - A failure's line is only the word that SPEC.md gives, as in `usage` or `line 7: no-bin`.
 - Relabelled flour counts in both lots' packed, as reworked flour that's packed again does. So a
   total's packed can be more than was ever bagged, and its reworked is larger by as much.
-- A journal needs no closing line, so one that's cut short is answered as if it were whole.
-- A journal file may be appended to while it's being read. If it's rewritten or cut meanwhile, the
-  run answers from one whole version or fails with `unreadable`, and can be tried again.
+- A file that's written during the reading and hasn't grown is `unreadable`, even if its bytes are
+  the same. So is one that's touched or renamed. One that gets a new mode, owner or link, or is
+  removed or replaced by another file, is answered.
+- A file that has grown during the reading and doesn't end in LF is `unreadable`, unless its size is
+  a multiple of 4,096 bytes. A write of whole lines can be seen half done there, so the new,
+  unfinished line is left out and the rest is answered.
 - There are no options, so `--help` is a `usage` failure, and a FILE may start with a dash.
 - A comment needn't be UTF-8.
 - A byte-order mark isn't skipped: it is part of the first field, so line 1 fails with `time`.

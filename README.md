@@ -52,16 +52,43 @@ Each command holds the journal in memory, and takes time in proportion to it. A 
 million events (420 MB) took about 5 seconds and 1.9 GB, whether `recall` named one delivery or 900.
 One of that size with 1.7 million customers took about 6 seconds and 2.3 GB.
 
+## A journal that's being written
+A file that's written during a run gives one whole version's answer or `unreadable`, whether it's
+named or redirected to standard input. After `unreadable`, run the command again. A file that only
+gains whole lines is answered, unless an append has moved its times and not yet added a byte, which
+is rare and looks like a half-done correction.
+
+In these cases an answer can miss a lot or a customer, with no warning:
+- **Standard input that's partly read, or open for writing too (`<> FILE`), is taken as it comes,
+  like a pipe.** Name the file, or use a plain `< FILE`.
+- **A journal that's cut short or half saved is answered as it stands, wherever nothing tells it
+  from a file at rest or one that gained whole lines.** A last line needs no LF, so a cut
+  `dispatch L Ash 1000` can count as 100 kg. That can happen if a command that pipes the journal in
+  dies, if a save began before the run and is paused while it reads, or if an unfinished save has
+  made the file longer. So let a save or a copy finish before you ask. Better still, save under
+  another name and rename that over the journal, and have a logger write each line in one piece.
+- **An event that's appended to a last comment with no LF is part of that comment.** End every
+  comment with LF, and check that the journal ends in one before you append.
+
+A comment that holds a CR, besides one at its end, is refused with `stray-cr`, since an event could
+hide behind it. Change that CR to LF, or delete it.
+
 ## What's proved
 The proofs run from the bytes that were read to the report that's printed, for every journal. Getting
-those bytes from the file, and printing a failure's line, are only tested. Numbers such as R8 and P3
+those bytes is partly proved, and printing a failure's line is only tested. Numbers such as R8 and P3
 are SPEC.md's rules and promises.
+
+**Reading a file**
+- If a file is answered, and its bytes, size and times stayed the same, the answer is from all of it.
+- A regular file is answered only if a second reading finds the same bytes. Of those, at most a last
+  line with no LF is left out.
 
 **Checking the journal**
 - Each line that isn't blank or a comment becomes exactly one event, in order, with that line's
   number, verb and fields. No event is dropped, repeated or made up.
 - A journal is refused exactly when it has a bad line. The refusal has the first bad line's number
   and R10's word for it.
+- No journal with a CR inside a line gets an answer (P10).
 - A rework, a dispatch, a destroy or a relabel that's otherwise good is allowed exactly when it takes
   at most the lot's stock, and a return when it brings at most that customer's out for the lot. A
   refusal changes no weight, and reworked never passes packed (P3). Each lot's weights, and each
@@ -119,10 +146,6 @@ are SPEC.md's rules and promises.
 They take the bytes that were read to be the journal, and trust std's writer with the report. They
 don't cover running out of memory, which ends a run with exit 102, or say how long a run takes.
 
-A journal that's cut short can look whole, and then its answer leaves lots out with no warning. That
-can happen if the command that pipes it in dies, or if a save is already under way when the run
-starts. So wait for a save or a copy to finish before you ask.
-
 The proofs compare the code with SPEC.md's rules, written out again in src/grammar.stet (a line),
 src/validity.stet (R10), src/terms.stet (tracing and weights) and src/wording.stet (the reports). A
 misreading of SPEC.md that's in both those and the code would pass, so the tests check examples too.
@@ -132,9 +155,9 @@ misreading of SPEC.md that's in both those and the code would pass, so the tests
 - The line on standard error, which of exits 2, 3, 5 and 6 a failure gets, and the failures' order.
 - That a journal is read to its end, even if it arrives slowly, and that a disk which fails partway
   gives `unreadable` and no answer.
-- That a file which is saved during a run gives one whole version's answer or `unreadable`, and
-  that appending to it does no harm. A save is noticed by the file's size or modification time.
-  Standard input isn't watched if it's partly read already, or open for writing too.
+- That a file which is written during a run gives one whole version's answer or `unreadable`, and
+  that one which is at rest or only gains whole lines is answered (R15). The tests put up to four
+  random writes among a run's file operations, and test/live.sh writes to a real file.
 - That `recall` with 10,000 deliveries finishes in good time on a large journal.
 - Real files and pipes and large journals, by the scripts in test/. They try exit 6 on a full
   device, a closed output, a pipe whose reader has gone and one whose reader leaves partway.
