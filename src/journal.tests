@@ -1,12 +1,11 @@
+import ./samples { journal_of }
+
 fn verdict(bytes: [u8]) -> Text {
   journal = parse(bytes) catch e { return "line {e.line}: {e.word}" }
   "events on lines {journal.events.map(event => event.line)}"
 }
 
-// Judges a journal whose events all have the same time.
-fn verdict_of(events: [Str]) -> Text {
-  verdict(events.map(event => "2024-03-01T08:00 {event}\n").join(""))
-}
+fn verdict_of(events: [Str]) -> Text { verdict(journal_of(events)) }
 
 test "skipped lines are counted" {
   expect verdict("") == "events on lines []"

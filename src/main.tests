@@ -6,58 +6,8 @@ import server/scenarios {
   CommandResult, main_host, read_file, run_command, start_command, write_file,
 }
 import ./model { random_mill }
-
-const mill = """
-  2024-03-01T08:00 bin S1
-  2024-03-01T08:00 bin F1
-  2024-03-01T08:00 receive D1 S1 20000
-  2024-03-01T09:00 move S1 F1 5000
-  2024-03-01T10:00 pack F1 L1 3000
-  2024-03-01T11:00 clean F1 complete
-  2024-03-01T12:00 receive D2 F1 400
-  2024-03-01T13:00 pack F1 L2 300
-  2024-03-01T14:00 rework L1 F1 200
-  2024-03-01T15:00 pack F1 L3 100
-
-  """
-
-const mill_with_customers = """
-  2024-03-01T08:00 bin S1
-  2024-03-01T08:00 bin F1
-  2024-03-01T08:00 receive D1 S1 20000
-  2024-03-01T09:00 move S1 F1 5000
-  2024-03-01T10:00 pack F1 L1 3000
-  2024-03-01T11:00 clean F1 complete
-  2024-03-01T12:00 receive D2 F1 4000
-  2024-03-01T13:00 pack F1 L2 2000
-  2024-03-02T08:00 dispatch L1 Ash 1000
-  2024-03-02T09:00 dispatch L2 Ash 1500
-  2024-03-02T10:00 dispatch L1 Birch 1200
-  2024-03-03T08:00 dispatch L1 Ash 500
-  2024-03-03T09:00 dispatch L2 Cole 500
-  2024-03-04T08:00 return Ash L1 600
-  2024-03-04T09:00 rework L1 F1 700
-  2024-03-04T10:00 destroy L1 50
-  2024-03-04T11:00 pack F1 L3 900
-  2024-03-05T08:00 dispatch L3 Birch 100
-
-  """
-
-// Runs a test's commands on a machine that has `mill` in j.txt.
-fn with_tool(scene: fn()) {
-  scenarios.run(main, autostart: false, files: [("j.txt", mill)], scene)
-}
-
-// Returns a journal whose events all have the same time.
-fn journal_of(events: [Str]) -> Text { events.map(event => "2024-03-01T08:00 {event}\n").join("") }
-
-fn printed(lines: [Str]) -> CommandResult {
-  CommandResult { stdout: lines.map(line => "{line}\n").join("") }
-}
-
-fn failure(exit_code: Int, message: Str) -> CommandResult {
-  CommandResult { exit_code, stderr: "{message}\n" }
-}
+import ./samples { journal_of, mill, mill_with_customers, packing }
+import ./tool { failure, printed, with_tool }
 
 test "check counts the events of a file or of standard input" with scenarios {
   with_tool(() => {
@@ -81,7 +31,6 @@ test "a bad line is reported by its number" with scenarios {
   })
 }
 
-const packing = journal_of(["bin B", "receive D B 1", "pack B L 3000"])
 const dispatch = "2024-03-01T08:00 dispatch L Ash 1000"
 
 test "a comment that's ended by CR alone doesn't swallow a dispatch" with scenarios {
@@ -288,7 +237,7 @@ test "a save that keeps the size and the modification time isn't mixed in" with 
 }
 
 test "a line that's half appended is neither counted nor blamed" with scenarios {
-  before = journal_of(["bin B", "receive D B 1", "pack B L 3000"]) + padding
+  before = packing + padding
   line = journal_of(["dispatch L Ash 1000"])
   late_bytes = each(2, 12)
   with_tool(() => {

@@ -1,8 +1,9 @@
 import ./events { Action }
+import ./samples { events_of }
 
 // Lists the deliveries that affect L after these actions, each with the position of its cause.
 fn origins_after(actions: [Action]) -> Text {
-  events = List.filled_by(actions.size, at => Event { line: at + 1, text: "", action: actions[at] })
+  events = events_of(actions)
   deliveries_in(events, "L").map((delivery, cause) => "{delivery} {cause}").sorted().join(", ")
 }
 

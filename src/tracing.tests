@@ -1,6 +1,8 @@
+import ./samples { events_of }
+
 // Lists what the deliveries affect after these actions, each with the position of its cause.
 fn affected_after(actions: [Action], deliveries: [Str] = ["D"]) -> Text {
-  events = List.filled_by(actions.size, at => Event { line: at + 1, text: "", action: actions[at] })
+  events = events_of(actions)
   descriptions = affected_by(events, deliveries).map((place, cause) => match place {
     :bin(name) => "bin {name} {cause}"
     :lot(name) => "lot {name} {cause}"
