@@ -1,10 +1,90 @@
 // These tests run the real main on a file that fails or is written while it's being read (R15).
+//
+// The helpers that interrupt a run come first. The tests then go from a file that isn't written, to
+// one that's written once, to one that's written several times.
 import sim
 import tasks
-import server/scenarios { CommandResult, main_host, run_command, start_command, write_file }
+import server/scenarios {
+  CommandResult, HostProcess, main_host, run_command, start_command, write_file,
+}
 import ./model { random_mill }
 import ./samples { journal_of, mill, mill_with_customers, packing }
 import ./tool { failure, printed, with_tool }
+
+const unreadable = failure(3, "unreadable")
+
+// A comment that makes a journal take several reads.
+const padding = "#".repeat(2 * piece_size) + "\n"
+
+fn padded_journal(start: [Str], end: [Str]) -> Text {
+  journal_of(start) + padding + journal_of(end)
+}
+
+// Interrupting a run
+
+// A run's first two operations open the file and look at it. Until then, it can't tell a half-saved
+// journal from one at rest.
+const opening_operations = 2
+
+// Puts the journal in the file "live", and starts the query on it.
+fn start_run(query: Str, journal: Str) -> HostProcess {
+  write_file("live", journal)
+  start_command("{query} live")
+}
+
+// Lets a run go on to its nth file operation from now, and holds it there while `write` runs. It
+// stays there until the caller next waits, so another call can take it further. Returns false if
+// the run ended first.
+fn write_at_operation(n: Int, write: concurrent fn()) -> Bool {
+  written = tasks.Notify.new()
+  (_, reached) = sim.pause_at_file_operation(
+    n,
+    1m,
+    () => written.wait(1m),
+    _ => {
+      _ = tasks.sleep(1s)  // So that each write has a later time.
+      write()
+      written.wake_all()
+    },
+  )
+  reached is not none
+}
+
+fn outcome_of(process: HostProcess) -> CommandResult {
+  exit_code = process.wait_for_exit(1m) else panic("the run never waits")
+  CommandResult { exit_code, stdout: process.stdout(), stderr: process.stderr() }
+}
+
+// Runs the query on `before` once for each of its file operations, and calls `write` just ahead of
+// that operation. Returns the outcomes, from the earliest write to the latest.
+fn outcomes_of_writing(query: Str, before: Str, write: concurrent fn()) -> List<CommandResult> {
+  var outcomes = List<CommandResult>()
+  loop {
+    process = start_run(query, before)
+    if not write_at_operation(outcomes.size + 1, write) { break }
+    outcomes.push(outcome_of(process))
+  }
+
+  expect outcomes.size > 3  // So some of the writes fell during the reading.
+  outcomes
+}
+
+// Saves over the file "live" in place, and may then put its modification time back.
+fn save(text: Str, keeps_time: Bool = false) {
+  host = main_host()
+  earlier = host.run_function(() => file_details.metadata_of(io.open("live")))
+  write_file("live", text)
+  if keeps_time {
+    host.run_function(() => file_details.set_times("live", earlier.modified, earlier.accessed))
+  }
+}
+
+// Changes the file's bytes and none of its times, as a write through a memory mapping can.
+fn save_unseen(text: Str) {
+  main_host().edit_disk(disk => disk.files["live"] = copy text.bytes)
+}
+
+// A file that isn't written
 
 test "a disk that fails partway gives no answer from part of the journal" with scenarios {
   // The padding makes it take several reads, and any part of it that has D1 is a good journal.
@@ -20,7 +100,7 @@ test "a disk that fails partway gives no answer from part of the journal" with s
       main_host().edit_disk(disk => disk.failing_calls = [call])
       outcome = run_command("forward D1 padded")
       if outcome == whole { break }
-      expect outcome == failure(3, "unreadable")
+      expect outcome == unreadable
       call += 1
     }
 
@@ -28,90 +108,81 @@ test "a disk that fails partway gives no answer from part of the journal" with s
   })
 }
 
-// Saves over the file "live" in place, and may then put its modification time back.
-fn save(text: Str, keeps_time: Bool) {
-  host = main_host()
-  earlier = host.run_function(() => file_details.metadata_of(io.open("live")))
-  write_file("live", text)
-  if keeps_time {
-    host.run_function(() => file_details.set_times("live", earlier.modified, earlier.accessed))
+type Handling = protect | give_away | link | remove | supersede
+
+fn handle(handling: Handling) {
+  match handling {
+    :protect => file_details.chmod("live", 0o400)
+    :give_away => file_details.chown("live", 7, 7)
+    :link => file_details.make_hard_link("live", "backup")
+    :remove => io.remove("live")
+    :supersede => io.save("live", mill_with_customers)
   }
 }
 
-// Runs the query once for each of its file operations, saving `after` over `before` just ahead of
-// that operation. Returns the outcomes, from the earliest save to the latest.
-fn outcomes_of_saving(
-  query: Str,
-  before: Str,
-  after: Str,
-  keeps_time: Bool = false,
-) -> List<CommandResult> {
-  var outcomes = List<CommandResult>()
-  loop {
-    write_file("live", before)
-    _ = tasks.sleep(1m)  // So that the save has a later modification time.
-    (outcome, saved) = sim.pause_at_file_operation(
-      outcomes.size + 1,
-      1m,
-      () => run_command("{query} live"),
-      _ => save(after, keeps_time),
+test "a journal that's handled during a run, but not written, is answered" with scenarios {
+  handling = each(Handling.all)
+  with_tool(() => {
+    process = start_run("check", mill)
+    host = main_host()
+    expect write_at_operation(
+      opening_operations + 1,
+      () => host.run_function(() => handle(handling)),
     )
-    if saved is none { return outcomes }
-    outcomes.push(outcome)
-  }
+    expect outcome_of(process) == printed(["ok 10 events"])
+  })
 }
 
-// A run's first two operations open the file and look at it. Until then, it can't tell a half-saved
-// journal from one at rest.
-const opening_operations = 2
-
-// A comment that makes a journal take several reads.
-const padding = "#".repeat(2 * piece_size) + "\n"
-
-// D reaches L whichever bin it is, but not in one version's start joined to another's end.
-fn journal_through(bin: Str) -> Text {
-  journal_of(["bin A", "bin B", "receive D {bin} 1"]) + padding + journal_of(["pack {bin} L 1"])
-}
+// One write, at each moment of a run
 
 test "correcting the journal during a run doesn't lose a delivery" with scenarios {
+  // D reaches L in both versions, but not in one's start joined to the other's end.
+  before = padded_journal(["bin A", "bin B", "receive D A 1"], ["pack A L 1"])
+  after = padded_journal(["bin A", "bin B", "receive D B 1"], ["pack B L 1"])
   with_tool(() => {
-    found = printed(["lot L", "delivery D line 5", "total deliveries 1"])
-    outcomes = outcomes_of_saving("back L", journal_through("A"), journal_through("B"))
-    expect outcomes.size > 3
-    for outcome in outcomes { expect [found, failure(3, "unreadable")].has(outcome) }
+    allowed = [printed(["lot L", "delivery D line 5", "total deliveries 1"]), unreadable]
+    outcomes = outcomes_of_writing("back L", before, () => save(after))
+    for outcome in outcomes { expect allowed.has(outcome) }
   })
 }
 
 test "a correction that's half done doesn't clear an affected lot" with scenarios {
-  start = journal_of(["bin A", "bin B"]) + padding
-  before = start + journal_of(["receive D A 1", "pack A L 5", "dispatch L Ash 5"])
-  half_done = start + journal_of(["receive D B 1", "pack A L 5", "dispatch L Ash 5"])
+  bins = ["bin A", "bin B"]
+  before = padded_journal(bins, ["receive D A 1", "pack A L 5", "dispatch L Ash 5"])
+  half_done = padded_journal(bins, ["receive D B 1", "pack A L 5", "dispatch L Ash 5"])
   query = each("why D L", "recall D")
   keeps_time = each(false, true)
   with_tool(() => {
-    allowed = [run_command(query, input: before), failure(3, "unreadable")]
-    outcomes = outcomes_of_saving(query, before, half_done, keeps_time)
-    expect outcomes.size > 3
+    allowed = [run_command(query, input: before), unreadable]
+    outcomes = outcomes_of_writing(query, before, () => save(half_done, keeps_time))
     for outcome in outcomes[opening_operations..] { expect allowed.has(outcome) }
   })
 }
 
-fn journal_receiving(first: Str, second: Str) -> Text {
-  journal_of(["bin B", "receive {first} B 1"])
-    + padding
-    + journal_of(["pack B L 5", "receive {second} B 1", "pack B L 5"])
-}
-
 test "a save that keeps the size and the modification time isn't mixed in" with scenarios {
+  before =
+    padded_journal(["bin B", "receive D1 B 1"], ["pack B L 5", "receive E1 B 1", "pack B L 5"])
+  after = before.replace("D1", "D2").replace("E1", "E2")
   with_tool(() => {
     allowed = [
       printed(["lot L", "delivery D1 line 4", "delivery E1 line 6", "total deliveries 2"]),
       printed(["lot L", "delivery D2 line 4", "delivery E2 line 6", "total deliveries 2"]),
-      failure(3, "unreadable"),
+      unreadable,
     ]
-    before = journal_receiving("D1", "E1")
-    outcomes = outcomes_of_saving("back L", before, journal_receiving("D2", "E2"), keeps_time: true)
-    expect outcomes.size > 3
+    outcomes = outcomes_of_writing("back L", before, () => save(after, keeps_time: true))
+    for outcome in outcomes { expect allowed.has(outcome) }
+  })
+}
+
+test "a save that changes none of the file's times isn't mixed in" with scenarios {
+  (before, after) = (Draft {}.text(), Draft {}.after(:correct).text())
+  with_tool(() => {
+    allowed = [
+      run_command("recall D", input: before),
+      run_command("recall D", input: after),
+      unreadable,
+    ]
+    outcomes = outcomes_of_writing("recall D", before, () => save_unseen(after))
     for outcome in outcomes { expect allowed.has(outcome) }
   })
 }
@@ -120,51 +191,73 @@ test "a line that's half appended is neither counted nor blamed" with scenarios 
   before = packing + padding
   line = journal_of(["dispatch L Ash 1000"])
   late_bytes = each(2, 12)
+  half_done = before + line[..line.size - late_bytes]
   with_tool(() => {
-    allowed = [run_command("recall D", input: before), failure(3, "unreadable")]
-    outcomes = outcomes_of_saving("recall D", before, before + line[..line.size - late_bytes])
-    expect outcomes.size > 3
+    allowed = [run_command("recall D", input: before), unreadable]
+    outcomes = outcomes_of_writing("recall D", before, () => save(half_done))
     for outcome in outcomes[opening_operations..] { expect allowed.has(outcome) }
   })
 }
 
-// What another program does to the journal. A save that has only begun leaves its first lines.
-type Change = append | replace | begin_saving
+test "an append that has reached a page's end loses no line that was there" with scenarios {
+  (before, expected) = each((mill, printed(["ok 10 events"])), (mill.trim_end(), unreadable))
+  with_tool(() => {
+    outcomes = outcomes_of_writing("check", before, () => save(before.pad_end(page_size)))
+    expect outcomes[opening_operations] == expected
+  })
+}
 
-test "whenever the journal changes, an answer comes from one whole version of it" (
-  change: Change,
-  seed: u32,
-  other_seed: u32,
-  position: u8,
-) with scenarios {
+// Returns a random journal's first lines with the padding after them, and then the same with the
+// rest of its lines. The last of those has no LF.
+fn start_and_whole(seed: u32, position: u8) -> (Text, Text) {
   lines = random_mill(seed, 64).lines
   cut = Int(position) % lines.size
   start = lines[..cut].map(line => "{line}\n").join("") + padding
-  whole = start + lines[cut..].join("\n")
-  (before, after) = match change {
-    :append => (start, whole + "\n")
-    :replace => (whole, padding + random_mill(other_seed, 64).lines.join("\n"))
-    :begin_saving => (whole, start)
-  }
+  (start, start + lines[cut..].join("\n"))
+}
 
+fn forward_of(journal: Str) -> CommandResult { run_command("forward a", input: journal) }
+
+test "any journal that gains whole lines is answered, with all of them or none" (
+  seed: u32,
+  position: u8,
+) with scenarios {
+  (start, whole) = start_and_whole(seed, position)
+  longer = whole + "\n"
   with_tool(() => {
-    earlier = run_command("forward a", input: before)
-    later = run_command("forward a", input: after)
-    refusal = failure(3, "unreadable")
-    outcomes = outcomes_of_saving("forward a", before, after)
-    expect outcomes.size > 3 and outcomes[0] == later
-
-    for step, outcome in outcomes {
-      allowed: List<CommandResult> = match change {
-        :append => [earlier, later]
-        :replace => [earlier, later, refusal]
-        :begin_saving => if step < opening_operations { [later] } else { [earlier, refusal] }
-      }
-
-      expect allowed.has(outcome)
-    }
+    (earlier, later) = (forward_of(start), forward_of(longer))
+    outcomes = outcomes_of_writing("forward a", start, () => save(longer))
+    expect outcomes[0] == later
+    for outcome in outcomes { expect [earlier, later].has(outcome) }
   })
 }
+
+test "no journal is mixed with one that's saved over it" (seed: u32, other_seed: u32, position: u8)
+    with scenarios {
+  (_, whole) = start_and_whole(seed, position)
+  other = padding + random_mill(other_seed, 64).lines.join("\n")
+  with_tool(() => {
+    (earlier, later) = (forward_of(whole), forward_of(other))
+    outcomes = outcomes_of_writing("forward a", whole, () => save(other))
+    expect outcomes[0] == later
+    for outcome in outcomes { expect [earlier, later, unreadable].has(outcome) }
+  })
+}
+
+test "a save that has only begun is answered only if the run hadn't yet looked at the file" (
+  seed: u32,
+  position: u8,
+) with scenarios {
+  (start, whole) = start_and_whole(seed, position)
+  with_tool(() => {
+    (earlier, later) = (forward_of(whole), forward_of(start))
+    outcomes = outcomes_of_writing("forward a", whole, () => save(start))
+    for outcome in outcomes[..opening_operations] { expect outcome == later }
+    for outcome in outcomes[opening_operations..] { expect [earlier, unreadable].has(outcome) }
+  })
+}
+
+// Several writes in one run
 
 // A journal that's being written, all of which shows in `recall D`. A correction renames a customer
 // at its start and another at its end, by giving them the next number.
@@ -209,7 +302,7 @@ fn Draft.after(self, write: Write) -> Draft {
     :append => Draft { ..restored, appended: @appended + 1 }
     :append_to_page => {
       longer = Draft { ..restored, appended: @appended + 120 }
-      Draft { ..longer, late_bytes: longer.text().size % 4096 }
+      Draft { ..longer, late_bytes: longer.text().size % page_size }
     }
     :append_part(late_bytes) => Draft { ..restored, appended: @appended + 1, late_bytes }
     :insert => Draft { ..restored, inserted: @inserted + 1 }
@@ -226,31 +319,12 @@ data Step { delay: Delay, write: Write, keeps_time: Bool = false }
 type Delay = Int where 1 <= it <= 12
 type Steps = List<Step> where it.size <= 4
 
-// Lets a run go on to its nth file operation from now, and holds it there while `write` runs. It
-// stays there until the caller next waits, so another call can take it further. Returns false if
-// the run ended first.
-fn write_at_operation(n: Int, write: concurrent fn()) -> Bool {
-  written = tasks.Notify.new()
-  (_, reached) = sim.pause_at_file_operation(
-    n,
-    1m,
-    () => written.wait(1m),
-    _ => {
-      _ = tasks.sleep(1s)  // So that each write has a later time.
-      write()
-      written.wake_all()
-    },
-  )
-  reached is not none
-}
-
 // Takes the steps while `recall D` is reading a draft, and judges its outcome. Returns that
 // outcome.
 fn expect_whole_version(steps: [Step]) -> CommandResult {
   var draft = Draft {}
   original = draft.text()
-  write_file("live", original)
-  process = start_command("recall D live")
+  process = start_run("recall D", original)
   expect write_at_operation(opening_operations, () => {})
 
   var answerable: List<Text> = [original]
@@ -260,16 +334,14 @@ fn expect_whole_version(steps: [Step]) -> CommandResult {
     if not write_at_operation(step.delay, () => save(text, step.keeps_time)) { break }
 
     // Nothing need tell an unfinished draft like this from a file that gained whole lines.
-    seems_appended = text.size > original.size and (text.ends_with("\n") or text.size % 4096 == 0)
+    seems_appended =
+      text.size > original.size and (text.ends_with("\n") or text.size % page_size == 0)
     if draft.is_whole() or seems_appended { answerable.push(text.cut_last('\n').0) }
   }
 
-  exit_code = process.wait_for_exit(1m) else panic("the run never waits")
-  outcome = CommandResult { exit_code, stdout: process.stdout(), stderr: process.stderr() }
+  outcome = outcome_of(process)
   var allowed = answerable.map(text => run_command("recall D", input: text))
-  if steps.any(step => step.write is not :append | :append_to_page) {
-    allowed.push(failure(3, "unreadable"))
-  }
+  if steps.any(step => step.write is not :append | :append_to_page) { allowed.push(unreadable) }
 
   expect allowed.has(outcome)
   outcome
@@ -288,73 +360,15 @@ test "a line that's finished during the reading is counted" with scenarios {
   })
 }
 
-test "an append that has reached a page's end loses no line that was there" with scenarios {
-  (before, expected) =
-    each((mill, printed(["ok 10 events"])), (mill.trim_end(), failure(3, "unreadable")))
-  with_tool(() => {
-    expect outcomes_of_saving("check", before, before.pad_end(4096))[opening_operations] == expected
-  })
-}
-
 test "a writer that never ends its line doesn't hold up a run" with scenarios {
   with_tool(() => {
-    write_file("live", mill)
-    process = start_command("check live")
+    process = start_run("check", mill)
     var count = 1
-    while write_at_operation(3, () => write_file("live", mill + "#".repeat(count))) {
+    while write_at_operation(3, () => save(mill + "#".repeat(count))) {
       count += 1
       expect count < 100
     }
 
-    expect process.wait_for_exit(1m) == 3
-  })
-}
-
-// Changes the file's bytes and none of its times, as a write through a memory mapping can.
-fn save_unseen(draft: Draft) {
-  main_host().edit_disk(disk => disk.files["live"] = draft.text().into_bytes())
-}
-
-test "a save that changes none of the file's times isn't mixed in" with scenarios {
-  versions = [Draft {}, Draft {}.after(:correct)]
-  operation = each(1..=20)
-  with_tool(() => {
-    save_unseen(versions[0])
-    (outcome, saved) = sim.pause_at_file_operation(
-      operation,
-      1m,
-      () => run_command("recall D live"),
-      _ => save_unseen(versions[1]),
-    )
-    if operation == 20 { expect saved is none }  // So no operation was left out.
-
-    answers = versions.map(draft => run_command("recall D", input: draft.text()))
-    expect answers.has(outcome) or outcome == failure(3, "unreadable")
-  })
-}
-
-type Handling = protect | give_away | link | remove | supersede
-
-fn handle(handling: Handling) {
-  match handling {
-    :protect => file_details.chmod("live", 0o400)
-    :give_away => file_details.chown("live", 7, 7)
-    :link => file_details.make_hard_link("live", "backup")
-    :remove => io.remove("live")
-    :supersede => io.save("live", mill_with_customers)
-  }
-}
-
-test "a journal that's handled during a run, but not written, is answered" with scenarios {
-  handling = each(Handling.all)
-  with_tool(() => {
-    write_file("live", mill)
-    process = start_command("check live")
-    host = main_host()
-    expect write_at_operation(
-      opening_operations + 1,
-      () => host.run_function(() => handle(handling)),
-    )
-    expect process.wait_for_exit(1m) == 0 and process.stdout() == "ok 10 events\n"
+    expect outcome_of(process) == unreadable
   })
 }
