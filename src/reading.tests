@@ -271,7 +271,8 @@ data Draft {
 }
 
 fn Draft.text(self) -> Text {
-  head = journal_of(["bin B", "receive D B 1", "pack B L 99000", "dispatch L Ash{@start} 1000"[..]])
+  head =
+    journal_of(["bin B", "receive D B 1", "pack B L 999000", "dispatch L Ash{@start} 1000"[..]])
   if @is_cut { return head + padding }
   text = head
     + padding
@@ -341,6 +342,9 @@ fn expect_whole_version(steps: [Step]) -> CommandResult {
 
   outcome = outcome_of(process)
   var allowed = answerable.map(text => run_command("recall D", input: text))
+
+  // A bad line in a draft would hide whatever the run made of the lines after it.
+  expect allowed.all(answer => answer.exit_code == 0)
   if steps.any(step => step.write is not :append | :append_to_page) { allowed.push(unreadable) }
 
   expect allowed.has(outcome)
