@@ -48,3 +48,16 @@ pub const mill_with_customers = """
   2024-03-05T08:00 dispatch L3 Birch 100
 
   """
+
+// Returns a journal in which Ash has 300 of L1's 500 kg, followed by these events from line 6 on.
+pub fn after_dispatch(events: [Str]) -> Text {
+  journal_of(["bin B", "receive D1 B 900", "pack B L1 500", "pack B L2 100", "dispatch L1 Ash 300"])
+    + journal_of(events)
+}
+
+// Returns a journal in which L1 holds D1 and L2 holds D2, followed by these events from line 7 on.
+pub fn after_two_lots(events: [Str]) -> Text {
+  journal_of(["bin F1", "bin F2", "receive D1 F1 9000", "receive D2 F2 9000"])
+    + journal_of(["pack F1 L1 1000", "pack F2 L2 500"])
+    + journal_of(events)
+}
