@@ -68,6 +68,30 @@ test "forward sorts by bytes, and lists a lot that has nothing left" with scenar
   })
 }
 
+test "forward's weights may pass 32 bits, and its FILE may start with a dash" with scenarios {
+  input = """
+    2024-06-01T08:01 bin F1
+    2024-06-01T08:02 bin F2
+    2024-06-01T08:03 pack F1 L1 1000000000
+    2024-06-01T08:04 rework L1 F2 50
+    2024-06-01T08:05 receive D1 F1 1
+    2024-06-01T08:06 pack F1 L1 1000000000
+    2024-06-01T08:07 pack F1 L1 1000000000
+    2024-06-01T08:08 pack F1 L1 1000000000
+    2024-06-01T08:09 pack F1 L1 1000000000
+
+    """
+  with_tool(() => {
+    write_file("-j.txt", input)
+    expect run_command("forward D1 -j.txt") == printed([
+      "delivery D1",
+      "lot L1 line 6 packed 5000000000 reworked 50 left 4999999950",
+      "bin F1 line 5",
+      "total lots 1 bins 1 left 4999999950",
+    ])
+  })
+}
+
 // back
 
 test "back lists the deliveries that affect a lot" with scenarios {
@@ -271,5 +295,47 @@ test "every command follows suspect flour to its new name" with scenarios {
       "8 2024-03-01T08:00 relabel OWN L2 50",
     ])
     expect run_command("recall D1", input: input).stdout.contains("\ncustomer Ash lots 1 out 150\n")
+  })
+}
+
+test "a relabel passes on only what FROM holds by then, and to the whole of TO" with scenarios {
+  input = """
+    2024-06-01T08:01 bin A
+    2024-06-01T08:02 bin B
+    2024-06-01T08:03 receive D1 A 9000
+    2024-06-01T08:04 receive D2 B 9000
+    2024-06-01T08:05 pack B L1 1000
+    2024-06-01T08:06 relabel L1 EARLY 200
+    2024-06-01T08:07 pack B OWN 500
+    2024-06-01T08:08 dispatch OWN Ash 400
+    2024-06-01T08:09 pack A L1 100
+    2024-06-01T08:10 relabel L1 OWN 1
+    2024-06-01T08:11 dispatch EARLY Birch 200
+    2024-06-01T08:12 rework OWN B 50
+    2024-06-01T08:13 pack B L2 300
+
+    """
+  with_tool(() => {
+    write_file("j.txt", input)
+    expect run_command("recall D1 j.txt") == printed([
+      "delivery D1",
+      "lot L1 line 9 packed 1100 reworked 201 destroyed 0 out 0 stock 899",
+      "lot L2 line 13 packed 300 reworked 0 destroyed 0 out 0 stock 300",
+      "lot OWN line 10 packed 501 reworked 50 destroyed 0 out 400 stock 51",
+      "bin A line 3",
+      "bin B line 12",
+      "customer Ash lots 1 out 400",
+      "sent OWN first 2024-06-01T08:08 last 2024-06-01T08:08 dispatched 400 returned 0 out 400",
+      "total lots 3 bins 2 customers 1 packed 1901 reworked 251 destroyed 0 out 400 stock 1250",
+    ])
+    expect run_command("why D1 L2", input: input) == printed([
+      "3 2024-06-01T08:03 receive D1 A 9000",
+      "9 2024-06-01T08:09 pack A L1 100",
+      "10 2024-06-01T08:10 relabel L1 OWN 1",
+      "12 2024-06-01T08:12 rework OWN B 50",
+      "13 2024-06-01T08:13 pack B L2 300",
+    ])
+    expect run_command("back OWN", input: input)
+      == printed(["lot OWN", "delivery D1 line 10", "delivery D2 line 7", "total deliveries 2"])
   })
 }

@@ -82,6 +82,15 @@ test "a bad line is reported by its number" with scenarios {
   })
 }
 
+test "a leap day or a name that's just past the limit makes its line bad" with scenarios {
+  leap_days = "2000-02-29T23:59 bin A\n2024-02-29T00:00 bin B\n2100-02-29T00:00 bin C\n"
+  long_names = "2024-06-01T08:01 bin {"n".repeat(64)}\n2024-06-01T08:02 bin {"n".repeat(65)}\n"
+  with_tool(() => {
+    expect run_command("check", input: leap_days) == failure(4, "line 3: time")
+    expect run_command("check", input: long_names) == failure(4, "line 2: name")
+  })
+}
+
 test "a comment that's ended by CR alone doesn't swallow a dispatch" with scenarios {
   with_tool(() => {
     write_file("j.txt", "{packing}# note\r{dispatch}\n")
@@ -174,6 +183,19 @@ test "P6: a bad line anywhere stops every command, and no run changes the journa
   })
 }
 
+test "a bin, a delivery or a customer doesn't stand in for a lot of that name" with scenarios {
+  input = """
+    2024-06-01T08:01 bin X
+    2024-06-01T08:02 receive X X 5
+    2024-06-01T08:03 pack X L1 5
+    2024-06-01T08:04 dispatch L1 X 5
+
+    """
+  with_tool(() => {
+    expect run_command("why X X", input: input) == failure(5, "no-lot")
+  })
+}
+
 test "output that can't be written" with scenarios {
   with_tool(() => {
     process = start_command("check j.txt")
@@ -224,6 +246,7 @@ test "why's failures, in their order" with scenarios {
 test "recall's failures, in their order" with scenarios {
   with_tool(() => {
     expect run_command("recall") == failure(2, "usage")
+    expect run_command("recall D1 D2 j.txt") == failure(2, "usage")
     expect run_command("recall , absent.txt more") == failure(2, "usage")
     for names in [
       "''",
