@@ -1,12 +1,22 @@
 // Reads one whole version of a file that another program may be writing (R15).
 must not panic
 
+part reading_proof
+
 import file_details
 import io
 import unix { Metadata }
 
 const piece_size = 65_536
 const page_size = 4096
+
+// The second try is for an append that comes just after the end was read.
+const max_tries = 2
+
+type Verdict =
+  | answer(end: Size)  // The bytes before `end` are one whole version.
+  | read_again         // An append may be under way, so reading on may find whole lines.
+  | refuse
 
 // Fails if the file is written meanwhile, unless it only gains whole lines. Starting again, as
 // `File.read_all` does by itself, would often find a save that's half done.
@@ -20,7 +30,7 @@ pub fn read_one_version(file: io.File) -> List<u8> {
   // unfinished last line is ever left out.
   claim if succeeds {
     (any file_details.metadata_of returned opened { opened.kind != :file })
-      or any begins_with(_, bytes) returned true {
+      or any second_reading_matches(_, bytes) returned true {
         result == bytes or is_whole_lines_of(result, bytes)
       }
   }
@@ -28,37 +38,36 @@ pub fn read_one_version(file: io.File) -> List<u8> {
   opened = file_details.metadata_of(file)
   if opened.kind != :file { return file.read_all() }
 
-  // The second turn is for an append that comes just after the end was read.
   var bytes = List<u8>()
-  for _ in 0..2 {
+  for _ in 0..max_tries {
     read_to_end(file, edit bytes)
 
     // A write needn't change any of the file's times, so the bytes are always compared.
-    if not begins_with(file, bytes) { break }
-    latest = file_details.metadata_of(file)
-    if not was_written(opened, latest) { return bytes }
-    if bytes.size < opened.size or latest.size < bytes.size { break }
+    if not second_reading_matches(file, bytes) { fail file.error(:changed) }
 
-    if end_of_appended_lines(bytes, opened.size) is some(end) {
-      bytes.truncate(end)
-      return bytes
+    match judge(bytes, opened, file_details.metadata_of(file)) {
+      :answer(end) => {
+        bytes.truncate(end)
+        return bytes
+      }
+      :read_again => continue
+      :refuse => fail file.error(:changed)
     }
   }
 
+  // The writer still hasn't finished, and a run doesn't wait for it.
   fail file.error(:changed)
 }
 
-// Whether every read has agreed with `contents`, and every look with this size and these times.
-spec fn is_at_rest(name: Str, contents: [u8], metadata: Metadata) -> Bool {
-  io.holds(name, contents) and every file_details.metadata_of returned seen {
-    seen.size == metadata.size
-      and seen.modified == metadata.modified
-      and seen.changed == metadata.changed
-  }
-}
+// Judges bytes that two readings agreed on. `opened` is from before those, and `latest` from after.
+fn judge(bytes: [u8], opened: Metadata, latest: Metadata) -> Verdict {
+  if not was_written(opened, latest) { return :answer(bytes.size) }
 
-spec fn is_whole_lines_of(lines: [u8], bytes: [u8]) -> Bool {
-  lines.is_prefix_of(bytes) and lines.last() == '\n' and not bytes[lines.size..].has('\n')
+  // These are the file's sizes before, during and after the reading. Appending never makes a file
+  // shorter, so if they ever fall, it was cut or saved over.
+  if not opened.size <= bytes.size <= latest.size { return :refuse }
+
+  if end_of_appended_lines(bytes, opened.size) is some(end) { :answer(end) } else { :read_again }
 }
 
 // Returns where the last whole line ends in a file that was written since it had `old_size` bytes.
@@ -108,8 +117,9 @@ fn read_to_end(file: io.File, edit bytes: List<u8>) {
   }
 }
 
-// Reads a piece at a time, so that the journal isn't held twice.
-fn begins_with(file: io.File, bytes: [u8]) -> Bool {
+// Reads the file again from its start, and returns whether it still begins with `bytes`. It goes a
+// piece at a time, so that the journal isn't held twice.
+fn second_reading_matches(file: io.File, bytes: [u8]) -> Bool {
   claim every contents: List<u8> {
     if succeeds and io.holds(file.name, contents) { result == bytes.is_prefix_of(contents) }
   }
