@@ -9,8 +9,8 @@ import ./terms {
   out_kg, packed_kg, reworked_kg, stock_kg, takes_from,
 }
 import ./wording {
-  bin_lines, cause_line, first_cause_line, is_forward_report, lists, lists_customers, lot_lines,
-  names_of, out_with, total_line,
+  bin_lines, cause_line, first_cause_line, is_forward_report, lists, lists_customers,
+  forward_lot_lines, names_of, out_with, forward_total_line,
 }
 
 // If any chain of events links a lot to the delivery, forward's text has a line for that lot.
@@ -30,11 +30,20 @@ pub proof fn no_lot_is_left_out(
   prove every lots: List<(Str, Int)>, bins: List<(Str, Int)> {
     if lists(lots, name => cause_line(events, delivery, :lot(name)))
         and report
-          == head + lot_lines(events, lots) + bin_lines(bins) + total_line(events, lots, bins) {
+          == head
+            + forward_lot_lines(events, lots)
+            + bin_lines(bins)
+            + forward_total_line(events, lots, bins) {
       has_line_for(report, lot)
     }
   } by {
-    row_is_printed(head, events, lots, bin_lines(bins) + total_line(events, lots, bins), lot)
+    row_is_printed(
+      head,
+      events,
+      lots,
+      bin_lines(bins) + forward_total_line(events, lots, bins),
+      lot,
+    )
   }
 }
 
@@ -44,11 +53,11 @@ proof fn row_is_printed(head: [u8], events: [Event], lots: [(Str, Int)], tail: [
   require head.last() == '\n', any (name, _) in lots { name == lot }
   decreases lots.size
 
-  spec report = head + lot_lines(events, lots) + tail
+  spec report = head + forward_lot_lines(events, lots) + tail
   claim has_line_for(report, lot)
 
-  spec first = lot_lines(events, [lots[0]])
-  prove lot_lines(events, lots) == first + lot_lines(events, lots[1..])
+  spec first = forward_lot_lines(events, [lots[0]])
+  prove forward_lot_lines(events, lots) == first + forward_lot_lines(events, lots[1..])
   if lots[0].0 == lot {
     prove appears_at(report, "\nlot {lot} line ", head.size - 1)
   } else {

@@ -11,10 +11,11 @@ import ./terms { destroyed_kg, is_sent, out_kg, packed_kg, reworked_kg, stock_kg
 import ./tracing
 import ./weights { Total, Weights }
 import ./wording {
-  bin_lines, cause_line, chain_lines, customer_lines, delivery_lines, first_cause_line,
-  is_ascending, is_back_report, is_forward_report, is_recall_report, is_report, left_in, lists,
-  lists_once, lot_lines, named_lines, names_of, out_with, recall_total_line, recalled_lot_lines,
-  sent_line, sent_lines, sent_lots, unknown_word, weight_fields, why_report,
+  bin_lines, cause_line, why_chain_lines, recall_customer_lines, back_delivery_lines,
+  first_cause_line, is_ascending, is_back_report, is_forward_report, is_recall_report, is_report,
+  left_in, lists, lists_once, forward_lot_lines, recall_delivery_lines, names_of, out_with,
+  recall_total_line, recall_lot_lines, recall_sent_line, recall_sent_lines, sent_lots, unknown_word,
+  recall_weight_fields, why_report,
 }
 
 pub type Query =
@@ -77,7 +78,8 @@ fn forward(journal: Journal, delivery: Str) -> Text {
   prove lists(bins, bin => cause_line(journal.events, delivery, :bin(bin)))
   var report = "delivery {delivery}\n", total_left: Total = 0
   for done, (lot, line) in lots {
-    invariant report == "delivery {delivery}\n".bytes + lot_lines(journal.events, lots[..done])
+    invariant report
+      == "delivery {delivery}\n".bytes + forward_lot_lines(journal.events, lots[..done])
     invariant total_left == left_in(journal.events, lots[..done])
 
     // A list has at most 2^48 items, and a weight is below 2^30, so the total can't overflow.
@@ -141,7 +143,7 @@ fn back(journal: Journal, lot: Str) -> Text {
   deliveries = origin_rows(journal.events, lot)
   var report = "lot {lot}\n"
   for done, (delivery, line) in deliveries {
-    invariant report == "lot {lot}\n".bytes + delivery_lines(deliveries[..done])
+    invariant report == "lot {lot}\n".bytes + back_delivery_lines(deliveries[..done])
 
     report.add("delivery {delivery} line {line}\n")
   }
@@ -168,7 +170,7 @@ fn why(journal: Journal, delivery: Str, lot: Str) -> Text {
   chain = tracing.chain_to(journal.events, delivery, lot) else return "not affected\n"
   var report = ""
   for done, position in chain {
-    invariant report == chain_lines(journal.events, chain[..done])
+    invariant report == why_chain_lines(journal.events, chain[..done])
 
     event = journal.events[position]
     report.add("{event.line} {syntax.tidy_text(event.text)}\n")
@@ -212,24 +214,24 @@ fn sorted_once(names: [Str]) -> List<Str> {
 }
 
 fn add_deliveries(edit report: Text, deliveries: [Str]) {
-  claim report == (old report).bytes + named_lines(deliveries)
+  claim report == (old report).bytes + recall_delivery_lines(deliveries)
 
   for delivery in deliveries { report.add("delivery {delivery}\n") }
 }
 
 fn add_lots(edit report: Text, journal: Journal, lots: [Row]) {
   proved require every (lot, _) in lots { journal.lots.has(lot) }
-  claim report == (old report).bytes + recalled_lot_lines(journal.events, lots)
+  claim report == (old report).bytes + recall_lot_lines(journal.events, lots)
 
   for done, (lot, line) in lots {
-    invariant report == (old report).bytes + recalled_lot_lines(journal.events, lots[..done])
+    invariant report == (old report).bytes + recall_lot_lines(journal.events, lots[..done])
 
     report.add("lot {lot} line {line} {weights_text(journal.lots[lot])}\n")
   }
 }
 
 fn weights_text(kg: Weights) -> Text {
-  claim result == weight_fields(kg.packed, kg.reworked, kg.destroyed, kg.out, kg.stock())
+  claim result == recall_weight_fields(kg.packed, kg.reworked, kg.destroyed, kg.out, kg.stock())
 
   "packed {kg.packed} reworked {kg.reworked} destroyed {kg.destroyed} out {kg.out} stock {kg.stock()}"
 }
@@ -246,16 +248,17 @@ fn add_customers(
   }
 
   spec names = to_call.map(customer => customer.name)
-  claim report == (old report).bytes + customer_lines(journal.events, lots, names)
+  claim report == (old report).bytes + recall_customer_lines(journal.events, lots, names)
 
   for done, customer in to_call {
-    invariant report == (old report).bytes + customer_lines(journal.events, lots, names[..done])
+    invariant report
+      == (old report).bytes + recall_customer_lines(journal.events, lots, names[..done])
 
     report.add("customer {customer.name} lots {customer.lots.size} out {customer.out}\n")
     spec before = report
     for sent, lot in customer.lots {
       invariant report
-        == before.bytes + sent_lines(journal.events, customer.lots[..sent], customer.name)
+        == before.bytes + recall_sent_lines(journal.events, customer.lots[..sent], customer.name)
 
       report.add(sent_text(journal, lot, customer.name))
     }
@@ -264,7 +267,7 @@ fn add_customers(
 
 fn sent_text(journal: Journal, lot: Str, customer: Str) -> Text {
   proved require is_sent(journal.events, lot, customer)
-  claim result == sent_line(journal.events, lot, customer)
+  claim result == recall_sent_line(journal.events, lot, customer)
 
   sent = journal.shipments[lot][customer]
   first = syntax.time_text(journal.events[sent.first].text)

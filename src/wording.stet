@@ -1,5 +1,7 @@
 // What each command prints, in SPEC.md's words, for claims to use. It calls nothing of the
 // program's, so that a slip in the code can't change what's claimed of it.
+//
+// Lines that only one command prints are named after it.
 import ./events { Event, Place }
 import ./grammar { fields_of, time_field }
 import ./reports { Query }
@@ -33,7 +35,7 @@ pub spec fn lists(rows: [(Str, Int)], line_of: fn(Str) -> Int?) -> Bool {
     }
 }
 
-pub spec fn lot_lines(events: [Event], lots: [(Str, Int)]) -> [u8] {
+pub spec fn forward_lot_lines(events: [Event], lots: [(Str, Int)]) -> [u8] {
   lots.flat_map(((lot, line)) => {
     (packed, reworked, left) =
       (packed_kg(events, lot), reworked_kg(events, lot), left_kg(events, lot))
@@ -49,7 +51,7 @@ pub spec fn left_in(events: [Event], lots: [(Str, Int)]) -> Int {
   lots.sum(((lot, _)) => left_kg(events, lot))
 }
 
-pub spec fn total_line(events: [Event], lots: [(Str, Int)], bins: [(Str, Int)]) -> [u8] {
+pub spec fn forward_total_line(events: [Event], lots: [(Str, Int)], bins: [(Str, Int)]) -> [u8] {
   "total lots {lots.size} bins {bins.size} left {left_in(events, lots)}\n"
 }
 
@@ -59,13 +61,13 @@ pub spec fn is_forward_report(report: [u8], events: [Event], delivery: Str) -> B
       and lists(bins, bin => cause_line(events, delivery, :bin(bin)))
       and report
         == "delivery {delivery}\n".bytes
-          + lot_lines(events, lots)
+          + forward_lot_lines(events, lots)
           + bin_lines(bins)
-          + total_line(events, lots, bins)
+          + forward_total_line(events, lots, bins)
   }
 }
 
-pub spec fn delivery_lines(deliveries: [(Str, Int)]) -> [u8] {
+pub spec fn back_delivery_lines(deliveries: [(Str, Int)]) -> [u8] {
   deliveries.flat_map(((delivery, line)) => "delivery {delivery} line {line}\n".bytes)
 }
 
@@ -74,23 +76,23 @@ pub spec fn is_back_report(report: [u8], events: [Event], lot: Str) -> Bool {
     lists(deliveries, delivery => cause_line(events, delivery, :lot(lot)))
       and report
         == "lot {lot}\n".bytes
-          + delivery_lines(deliveries)
+          + back_delivery_lines(deliveries)
           + "total deliveries {deliveries.size}\n".bytes
   }
 }
 
-spec fn event_line(events: [Event], position: Int) -> [u8] {
+spec fn why_event_line(events: [Event], position: Int) -> [u8] {
   event = events.get(position) else return []
   "{event.line} ".bytes + fields_of(event.text).join(" ") + ['\n']
 }
 
-pub spec fn chain_lines(events: [Event], chain: [Int]) -> [u8] {
-  chain.flat_map(position => event_line(events, position))
+pub spec fn why_chain_lines(events: [Event], chain: [Int]) -> [u8] {
+  chain.flat_map(position => why_event_line(events, position))
 }
 
 pub spec fn why_report(events: [Event], delivery: Str, lot: Str) -> [u8] {
   cause = cause_before(events, delivery, :lot(lot), events.size) else return "not affected\n"
-  chain_lines(events, chain_from(events, delivery, cause))
+  why_chain_lines(events, chain_from(events, delivery, cause))
 }
 
 // Whether the list has each of the names just once, in ascending byte order, and nothing else.
@@ -99,11 +101,11 @@ pub spec fn lists_once(listed: [Str], names: [Str]) -> Bool {
     and every name: Str { listed.has(name) == names.has(name) }
 }
 
-pub spec fn named_lines(deliveries: [Str]) -> [u8] {
+pub spec fn recall_delivery_lines(deliveries: [Str]) -> [u8] {
   deliveries.flat_map(delivery => "delivery {delivery}\n".bytes)
 }
 
-pub spec fn weight_fields(
+pub spec fn recall_weight_fields(
   packed: Int,
   reworked: Int,
   destroyed: Int,
@@ -113,8 +115,8 @@ pub spec fn weight_fields(
   "packed {packed} reworked {reworked} destroyed {destroyed} out {out} stock {stock}"
 }
 
-pub spec fn recalled_lot_line(events: [Event], lot: Str, line: Int) -> [u8] {
-  weights = weight_fields(
+pub spec fn recall_lot_line(events: [Event], lot: Str, line: Int) -> [u8] {
+  weights = recall_weight_fields(
     packed_kg(events, lot),
     reworked_kg(events, lot),
     destroyed_kg(events, lot),
@@ -124,8 +126,8 @@ pub spec fn recalled_lot_line(events: [Event], lot: Str, line: Int) -> [u8] {
   "lot {lot} line {line} ".bytes + weights + ['\n']
 }
 
-pub spec fn recalled_lot_lines(events: [Event], lots: [(Str, Int)]) -> [u8] {
-  lots.flat_map(((lot, line)) => recalled_lot_line(events, lot, line))
+pub spec fn recall_lot_lines(events: [Event], lots: [(Str, Int)]) -> [u8] {
+  lots.flat_map(((lot, line)) => recall_lot_line(events, lot, line))
 }
 
 // Those of the lots that the customer was ever dispatched.
@@ -156,7 +158,7 @@ spec fn time_at(events: [Event], position: Int?) -> [u8] {
   if position is some(at) and events.get(at) is some(event) { time_field(event.text) } else { [] }
 }
 
-pub spec fn sent_line(events: [Event], lot: Str, customer: Str) -> [u8] {
+pub spec fn recall_sent_line(events: [Event], lot: Str, customer: Str) -> [u8] {
   dispatched = dispatched_kg(events, lot, customer)
   returned = returned_kg(events, lot, customer)
   "sent {lot} first ".bytes
@@ -166,22 +168,22 @@ pub spec fn sent_line(events: [Event], lot: Str, customer: Str) -> [u8] {
     + " dispatched {dispatched} returned {returned} out {dispatched - returned}\n".bytes
 }
 
-pub spec fn sent_lines(events: [Event], sent: [Str], customer: Str) -> [u8] {
-  sent.flat_map(lot => sent_line(events, lot, customer))
+pub spec fn recall_sent_lines(events: [Event], sent: [Str], customer: Str) -> [u8] {
+  sent.flat_map(lot => recall_sent_line(events, lot, customer))
 }
 
-pub spec fn customer_entry(events: [Event], lots: [Str], customer: Str) -> [u8] {
+pub spec fn recall_customer_entry(events: [Event], lots: [Str], customer: Str) -> [u8] {
   sent = sent_lots(events, lots, customer)
   "customer {customer} lots {sent.size} out {out_with(events, lots, customer)}\n".bytes
-    + sent_lines(events, sent, customer)
+    + recall_sent_lines(events, sent, customer)
 }
 
-pub spec fn customer_lines(events: [Event], lots: [Str], customers: [Str]) -> [u8] {
-  customers.flat_map(customer => customer_entry(events, lots, customer))
+pub spec fn recall_customer_lines(events: [Event], lots: [Str], customers: [Str]) -> [u8] {
+  customers.flat_map(customer => recall_customer_entry(events, lots, customer))
 }
 
 pub spec fn recall_total_line(events: [Event], lots: [Str], bins: Int, customers: Int) -> [u8] {
-  weights = weight_fields(
+  weights = recall_weight_fields(
     lots.sum(lot => packed_kg(events, lot)),
     lots.sum(lot => reworked_kg(events, lot)),
     lots.sum(lot => destroyed_kg(events, lot)),
@@ -201,10 +203,10 @@ pub spec fn is_recall_report(report: [u8], events: [Event], named: [Str]) -> Boo
       and lists(bins, bin => first_cause_line(events, named, :bin(bin)))
       and lists_customers(customers, events, names_of(lots))
       and report
-        == named_lines(deliveries)
-          + recalled_lot_lines(events, lots)
+        == recall_delivery_lines(deliveries)
+          + recall_lot_lines(events, lots)
           + bin_lines(bins)
-          + customer_lines(events, names_of(lots), customers)
+          + recall_customer_lines(events, names_of(lots), customers)
           + recall_total_line(events, names_of(lots), bins.size, customers.size)
   }
 }
