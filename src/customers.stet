@@ -5,7 +5,7 @@ import ./events { Event }
 import ./journal { Journal }
 import ./shipments { is_shipment_of }
 import ./terms { customer_out_kg, is_sent }
-import ./weights { Total }
+import ./weights { Total, max_lot_kg }
 import ./wording { comes_before, lists_customers, out_with, sent_lots }
 
 // `lots` are those that the customer was ever dispatched, and `out` is their out over those.
@@ -69,7 +69,7 @@ fn tally(journal: Journal, lots: [Str]) -> Map<Str, Customer> {
       }
 
       prove is_shipment_of(shipment, journal.events, lot, name)
-      prove 0 <= shipment.out() <= 1 << 78
+      prove 0 <= shipment.out() <= max_lot_kg
       prove is_tally(by_name.get(name), journal.events, lots[..done], name)
       edit customer = by_name.get_or_insert(name, Customer { name, lots: [], out: 0 })
       customer.lots.push(lot)

@@ -6,11 +6,9 @@ spec fn is_tally(known: Customer?, events: [Event], lots: [Str], name: Str) -> B
   sent = sent_lots(events, lots, name)
   out = out_with(events, lots, name)
   customer = known else return sent.size == 0 and out == 0
-
-  // A list has at most 2^48 items, and a weight is below 2^30, so the sum can't overflow.
   customer.name == name
     and customer.lots == sent
     and sent.size > 0
     and customer.out == out
-    and 0 <= out <= lots.size * (1 << 78)
+    and 0 <= out <= lots.size * max_lot_kg
 }

@@ -12,7 +12,7 @@ import ./origins
 import ./syntax
 import ./terms { destroyed_kg, is_packed, is_sent, out_kg, packed_kg, reworked_kg, stock_kg }
 import ./tracing
-import ./weights { Total, Weights }
+import ./weights { Total, Weights, max_lot_kg }
 import ./wording {
   bin_lines, cause_line, why_chain_lines, recall_customer_lines, back_delivery_lines,
   first_cause_line, is_ascending, is_back_report, is_forward_report, is_recall_report, is_report,
@@ -99,9 +99,7 @@ fn add_forward_lots(edit report: Text, journal: Journal, lots: [Row]) -> Total {
   for done, (lot, line) in lots {
     invariant report == (old report).bytes + forward_lot_lines(journal.events, lots[..done])
     invariant total_left == left_in(journal.events, lots[..done])
-
-    // A list has at most 2^48 items, and a weight is below 2^30, so the total can't overflow.
-    invariant 0 <= total_left <= done * (1 << 78)
+    invariant 0 <= total_left <= done * max_lot_kg
 
     kg = journal.lots[lot]
     report.add("lot {lot} line {line} packed {kg.packed} reworked {kg.reworked} left {kg.left()}\n")
@@ -282,9 +280,7 @@ fn add_recall_total(
     invariant total.destroyed == lots[..done].sum(name => destroyed_kg(journal.events, name))
     invariant total.out == lots[..done].sum(name => out_kg(journal.events, name))
     invariant total.stock() == lots[..done].sum(name => stock_kg(journal.events, name))
-
-    // As in `forward`, the total can't overflow.
-    invariant total.packed <= done * (1 << 78)
+    invariant total.packed <= done * max_lot_kg
 
     total.add(journal.lots[lot])
   }

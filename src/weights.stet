@@ -3,6 +3,10 @@
 // A sum of weights. It has 128 bits so that no journal that fits in memory can overflow it.
 pub type Total = i128
 
+// None of one lot's sums can pass this, since a list has at most 2^48 events and a weight is below
+// 2^30. So a sum over a list of lots fits in a Total too. Only proofs use it.
+pub const max_lot_kg: Total = 1 << 78
+
 pub type Weights {
   pub readonly packed: Total,
   pub readonly reworked: Total,
