@@ -1,7 +1,8 @@
 // Reads a whole journal, and makes the checks of R10 that depend on earlier lines.
-import ./events { Event }
+part journal_proof
+
+import ./events { Action, Event }
 import ./grammar { are_events_of, is_as_written, lines_of, time_field }
-import ./outs
 import ./shipments { Shipment, is_shipment_of }
 import ./syntax { Entry }
 import ./weights { Weights }
@@ -173,7 +174,7 @@ fn Journal.add(edit self, line: Int, text: [u8], entry: Entry) {
       edit customers = @shipments.get(lot) else fail Conflict.not_sent
       edit shipment = customers.get(customer) else fail Conflict.not_sent
       if not shipment.take_back(kg) { fail Conflict.too_much }
-      proof outs.none_exceeds_lot(@events, lot, customer)
+      proof no_out_exceeds_lot(@events, lot, customer)
       lot_weights.take_back(kg)
     }
     :destroy(lot, kg) => {

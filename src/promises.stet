@@ -1,13 +1,12 @@
 // What a quality manager relies on, stated of the printed reports and of edited journals. Nothing
 // calls these lemmas. They check that the rules, as src/wording.stet words them, do no harm.
 import ./events { Event, Kg, Place }
-import ./journal { Journal }
-import ./lemmas
-import ./outs
+import ./journal { Journal, no_out_exceeds_lot, outs_add_up }
 import ./terms {
   cause_before, chain_from, customer_out_kg, destroyed_kg, is_chain_to_lot, is_in_line_order,
   out_kg, packed_kg, reworked_kg, stock_kg, takes_from,
 }
+import ./tracing
 import ./wording {
   bin_lines, cause_line, first_cause_line, is_forward_report, lists, lists_customers,
   forward_lot_lines, names_of, out_with, forward_total_line,
@@ -24,7 +23,7 @@ pub proof fn no_lot_is_left_out(
   require is_forward_report(report, events, delivery), is_chain_to_lot(events, delivery, chain, lot)
   claim has_line_for(report, lot)
 
-  lemmas.lot_has_cause_if_chained(events, delivery, lot)
+  tracing.lot_has_cause_if_chained(events, delivery, lot)
   prove cause_line(events, delivery, :lot(lot)) is not none
   spec head = "delivery {delivery}\n".bytes
   prove every lots: List<(Str, Int)>, bins: List<(Str, Int)> {
@@ -105,7 +104,7 @@ pub proof fn every_kg_is_accounted_for(journal: Journal, end: Int, lot: Str, cus
       + out_kg(events, lot)
       + stock_kg(events, lot)
 
-  outs.none_exceeds_lot(events, lot, customer)
+  no_out_exceeds_lot(events, lot, customer)
 }
 
 // P7: the outs on a recall's customer lines add up to the one on its total line.
@@ -120,7 +119,7 @@ pub proof fn customers_outs_add_up(journal: Journal, lots: [Str], customers: [St
   prove every lot in lots {
     out_kg(events, lot) == customers.sum(name => customer_out_kg(events, lot, name))
   } by {
-    outs.add_up(events, lot, customers)
+    outs_add_up(events, lot, customers)
   }
 
   sum_by_rows_or_columns(
@@ -153,7 +152,7 @@ pub proof fn recall_agrees_with_forward(events: [Event], deliveries: [Str], plac
   }
 
   // The events are in line order, so the earliest cause has the smallest line.
-  lemmas.first_cause_is_least(events, deliveries, place, events.size)
+  tracing.first_cause_is_least(events, deliveries, place, events.size)
 }
 
 // If any chain links a lot to one of the deliveries, recall lists whoever was dispatched that lot,
@@ -174,8 +173,8 @@ pub proof fn no_customer_is_left_out(
     if event.action is :dispatch(sent, customer, _) and sent == lot { customers.has(customer) }
   }
 
-  lemmas.lot_has_cause_if_chained(events, delivery, lot)
-  lemmas.first_cause_is_least(events, deliveries, :lot(lot), events.size)
+  tracing.lot_has_cause_if_chained(events, delivery, lot)
+  tracing.first_cause_is_least(events, deliveries, :lot(lot), events.size)
 }
 
 // P9: a relabel moves its weight from one lot's stock to another's, and changes no other weight.
@@ -215,7 +214,7 @@ pub proof fn relabel_hides_no_flour(
   require cause_before(events, delivery, :lot(from), position) is not none
   claim has_line_for(report, to)
 
-  lemmas.cause_has_chain(events, delivery, :lot(from), position)
+  tracing.cause_has_chain(events, delivery, :lot(from), position)
   if cause_before(events, delivery, :lot(from), position) is some(cause) {
     spec chain = chain_from(events, delivery, cause) + [position]
     no_lot_is_left_out(report, events, delivery, chain, to)

@@ -7,7 +7,6 @@ part reports_proof
 import ./customers { Customer }
 import ./events { Event, Place }
 import ./journal { Journal }
-import ./lemmas
 import ./origins
 import ./syntax
 import ./terms { destroyed_kg, is_packed, is_sent, out_kg, packed_kg, reworked_kg, stock_kg }
@@ -76,7 +75,7 @@ fn forward(journal: Journal, delivery: Str) -> Text {
     first_cause_line(journal.events, [delivery], place)
       == cause_line(journal.events, delivery, place)
   } by {
-    lemmas.first_cause_of_one(journal.events, delivery, place, journal.events.size)
+    tracing.first_cause_of_one(journal.events, delivery, place, journal.events.size)
   }
 
   prove lists(lots, lot => cause_line(journal.events, delivery, :lot(lot)))
@@ -300,7 +299,7 @@ fn affected_rows(events: [Event], deliveries: [Str]) -> (List<Row>, List<Row>) {
 
   // So each lot has weights, and looking them up is safe.
   claim every (lot, _) in result.0 { is_packed(events, lot) } by {
-    lemmas.affected_lot_is_packed(events, deliveries, lot, events.size)
+    tracing.affected_lot_is_packed(events, deliveries, lot, events.size)
   }
 
   var lots = List<Row>(), bins = List<Row>()

@@ -1,11 +1,12 @@
 // Follows deliveries forward through the events (R2 to R7, and R14).
 //
 // Their wheat is followed as one, so any number of them take a single pass (R12).
+part tracing_proof
+
 import ./events { Action, Event, Place }
-import ./lemmas
 import ./terms {
-  Chain, cause_before, chain_from, cleans_out, first_cause_before, is_chain_to_lot, puts_into,
-  reaches, source_cause_at, takes_from,
+  Chain, cause_before, chain_from, cleans_out, first_cause_before, is_chain, is_chain_to_lot,
+  is_packed, puts_into, reaches, receives, receives_any, source_cause_at, stays_in, takes_from,
 }
 
 // The bins and lots that some deliveries affect. Each has its earliest cause (R7), as a position
@@ -64,7 +65,7 @@ pub fn affected_by(events: [Event], deliveries: [Str]) -> Affected {
       any chain: Chain { is_chain_to_lot(events, delivery, chain.positions, lot) }
     }
   } by {
-    lemmas.lot_has_first_cause_if_chained(events, deliveries, lot)
+    lot_has_first_cause_if_chained(events, deliveries, lot)
   }
 
   // So is a bin, if it has had no complete cleanout since the chain's last event.
@@ -75,7 +76,7 @@ pub fn affected_by(events: [Event], deliveries: [Str]) -> Affected {
       }
     }
   } by {
-    lemmas.has_first_cause_if_reached(events, deliveries, :bin(bin))
+    has_first_cause_if_reached(events, deliveries, :bin(bin))
   }
 
   claim has_causes(result, events, deliveries, events.size)
@@ -89,18 +90,11 @@ pub fn affected_by(events: [Event], deliveries: [Str]) -> Affected {
     prove every place: Place {
       affected.get(place) == first_cause_before(events, deliveries, place, position + 1)
     } by {
-      lemmas.first_cause_steps(events, deliveries, place, position)
+      first_cause_steps(events, deliveries, place, position)
     }
   }
 
   affected
-}
-
-// Whether these are exactly R12's causes, as they stand just before the event at `end`.
-spec fn has_causes(affected: Affected, events: [Event], deliveries: [Str], end: Int) -> Bool {
-  every place: Place {
-    affected.get(place) == first_cause_before(events, deliveries, place, end)
-  }
 }
 
 // Returns the positions of R9's chain, oldest first, or none if the lot is unaffected.
@@ -113,7 +107,7 @@ pub fn chain_to(events: [Event], delivery: Str, lot: Str) -> List<Int>? {
 
   // Whatever R9 says, the chain is never false evidence.
   claim if result is some(chain) { is_chain_to_lot(events, delivery, chain, lot) } by {
-    lemmas.cause_has_chain(events, delivery, :lot(lot), events.size)
+    cause_has_chain(events, delivery, :lot(lot), events.size)
   }
 
   suspects = Set.of([delivery])

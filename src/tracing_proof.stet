@@ -1,9 +1,10 @@
-// Shows that a place has a cause (R7) exactly when some chain of events reaches it (P1).
-import ./events { Event, Place }
-import ./terms {
-  Chain, cause_before, chain_from, cleans_out, first_cause_before, follows, is_chain,
-  is_chain_to_lot, is_packed, puts_into, reaches, receives, receives_any, stays_in, takes_from,
-}
+// Shows that tracing is right, for one delivery and then for several.
+//
+// For one, a place has a cause (R7) exactly when some chain of events reaches it (P1). For several,
+// following their wheat as one finds the earliest of their causes (R12).
+part of tracing
+
+// One delivery
 
 // Whether the event at `position` puts some of the delivery somewhere.
 spec fn brings_wheat(events: [Event], delivery: Str, position: Int) -> Bool {
@@ -81,16 +82,12 @@ pub proof fn lot_has_cause_if_chained(events: [Event], delivery: Str, lot: Str) 
   has_cause_if_reached(events, delivery, :lot(lot))
 }
 
-// Only a pack or a relabel can affect a lot, so each lot in a recall has weights to report.
-pub proof fn affected_lot_is_packed(events: [Event], deliveries: [Str], lot: Str, end: Int) {
-  decreases end
-  claim if first_cause_before(events, deliveries, :lot(lot), end) is not none {
-    is_packed(events, lot)
-  }
+// Several deliveries
 
-  if 0 < end <= events.size {
-    first_cause_steps(events, deliveries, :lot(lot), end - 1)
-    affected_lot_is_packed(events, deliveries, lot, end - 1)
+// Whether these are exactly R12's causes, as they stand just before the event at `end`.
+spec fn has_causes(affected: Affected, events: [Event], deliveries: [Str], end: Int) -> Bool {
+  every place: Place {
+    affected.get(place) == first_cause_before(events, deliveries, place, end)
   }
 }
 
@@ -164,4 +161,17 @@ pub proof fn lot_has_first_cause_if_chained(events: [Event], deliveries: [Str], 
     }
 
   has_first_cause_if_reached(events, deliveries, :lot(lot))
+}
+
+// Only a pack or a relabel can affect a lot, so each lot in a recall has weights to report.
+pub proof fn affected_lot_is_packed(events: [Event], deliveries: [Str], lot: Str, end: Int) {
+  decreases end
+  claim if first_cause_before(events, deliveries, :lot(lot), end) is not none {
+    is_packed(events, lot)
+  }
+
+  if 0 < end <= events.size {
+    first_cause_steps(events, deliveries, :lot(lot), end - 1)
+    affected_lot_is_packed(events, deliveries, lot, end - 1)
+  }
 }

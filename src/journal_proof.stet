@@ -1,6 +1,5 @@
 // Shows that a lot's out is the sum of its customers' outs (R8).
-import ./events { Action, Event }
-import ./terms { customer_out_kg, out_kg }
+part of journal
 
 // The customer, if the action is a dispatch or a return of this lot.
 pub spec fn customer_of(action: Action, lot: Str) -> Str? {
@@ -17,14 +16,14 @@ pub spec fn covers(customers: [Str], events: [Event], lot: Str) -> Bool {
   }
 }
 
-pub proof fn add_up(events: [Event], lot: Str, customers: [Str]) {
+pub proof fn outs_add_up(events: [Event], lot: Str, customers: [Str]) {
   require covers(customers, events, lot)
   decreases events.size
   claim customers.sum(name => customer_out_kg(events, lot, name)) == out_kg(events, lot)
 
   if events.last() is some(event) {
     spec earlier = events[..events.size - 1]
-    add_up(earlier, lot, customers)
+    outs_add_up(earlier, lot, customers)
 
     if customer_of(event.action, lot) is some(customer) and customers.find(customer) is some(at) {
       sum_differs_at(
@@ -49,11 +48,11 @@ spec fn customers_after(first: Str, events: [Event], lot: Str) -> [Str] {
 }
 
 // So a return that's within the customer's out can't make the lot's out negative.
-pub proof fn none_exceeds_lot(events: [Event], lot: Str, customer: Str) {
+pub proof fn no_out_exceeds_lot(events: [Event], lot: Str, customer: Str) {
   require every name: Str { customer_out_kg(events, lot, name) >= 0 }
   claim customer_out_kg(events, lot, customer) <= out_kg(events, lot)
 
   spec customers = customers_after(customer, events, lot)
-  add_up(events, lot, customers)
+  outs_add_up(events, lot, customers)
   sum_without(customers, 0, name => customer_out_kg(events, lot, name))
 }
