@@ -7,8 +7,8 @@ import ./shipments { Shipment, is_shipment_of }
 import ./syntax { Entry }
 import ./weights { Weights }
 import ./terms {
-  customer_out_kg, destroyed_kg, is_declared, is_in_line_order, is_packed, is_received, out_change,
-  out_kg, packed_kg, reworked_kg, stock_kg, takes_stock,
+  customer_out_kg, destroyed_kg, is_declared, is_in_line_order, counts_as_packed, is_received,
+  out_change, out_kg, packed_kg, reworked_kg, stock_kg, takes_stock,
 }
 import ./validity { conflict_word, is_bad_line }
 
@@ -35,7 +35,7 @@ pub type Journal {
   }
 
   // R8: `lots` has exactly the lots that were packed, each with the sums of its own weights.
-  claim every lot: Str { @lots.has(lot) == is_packed(@events, lot) }
+  claim every lot: Str { @lots.has(lot) == counts_as_packed(@events, lot) }
   claim every lot: Str {
     (@lots.get(lot)?.packed else 0) == packed_kg(@events, lot)
       and (@lots.get(lot)?.reworked else 0) == reworked_kg(@events, lot)
@@ -159,7 +159,7 @@ fn Journal.add(edit self, line: Int, text: [u8], entry: Entry) {
     :rework(lot, bin, kg) => {
       @check_declared(bin)
       edit lot_weights = @lots.get(lot) else fail Conflict.no_lot
-      if not lot_weights.rework(kg) { fail Conflict.too_much }
+      if not lot_weights.rework_or_relabel(kg) { fail Conflict.too_much }
     }
     :clean(bin, _) => @check_declared(bin)
     :dispatch(lot, customer, kg) => {
@@ -186,7 +186,7 @@ fn Journal.add(edit self, line: Int, text: [u8], entry: Entry) {
 
       // R8: the weight counts as reworked in one lot, and as packed in the other.
       edit from_weights = @lots.get(from) else fail Conflict.no_lot
-      if not from_weights.rework(kg) { fail Conflict.too_much }
+      if not from_weights.rework_or_relabel(kg) { fail Conflict.too_much }
       @lots.get_or_insert(to, Weights()).pack(kg)
     }
   }

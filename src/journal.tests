@@ -51,7 +51,7 @@ test "bins, deliveries and lots are separate sets of names" {
   expect verdict_of(["bin X", "receive X X 1", "rework X X 1"]) == "line 3: no-lot"
 }
 
-test "a rework takes at most what is left at that moment" {
+test "a rework takes at most its own lot's stock at that moment" {
   expect verdict_of(["bin B", "pack B L 500", "rework L B 500", "rework L B 1"])
     == "line 4: too-much"
   expect verdict_of(["bin B", "pack B L 5", "pack B M 5", "rework L B 6", "pack B L 5"])

@@ -1,7 +1,7 @@
 // Finds every delivery that affects one lot.
 //
 // Tracing each delivery forward would take a pass for each. This takes one pass in all, from the
-// last event to the first. Here a relabel to the lot counts as a pack (R13).
+// last event to the first.
 part origins_proof
 
 import ./events { Event, Place }
@@ -18,30 +18,32 @@ pub fn deliveries_in(events: [Event], lot: Str) -> Map<Str, Size> {
     passes_agree(events, lot, delivery)
   }
 
-  // For wheat that's in a place at this point in the journal, the first pack that would bring it
-  // into the lot. A place is left out if there's no such pack.
-  var first_packs = Map<Place, Size>(), causes = Map<Str, Size>()
+  // For wheat that's in a place at this point in the journal, the first pack or relabel that would
+  // bring it into the lot. A place is left out if there's no such event.
+  var first_arrivals = Map<Place, Size>(), causes = Map<Str, Size>()
   for position, event in reverse events {
     invariant every place: Place {
-      first_packs.get(place) == first_pack(events, lot, place, position)
+      first_arrivals.get(place) == first_arrival(events, lot, place, position)
     }
 
     invariant every delivery: Str {
-      causes.get(delivery) == first_pack_of(events, lot, delivery, position)
+      causes.get(delivery) == first_arrival_of(events, lot, delivery, position)
     }
 
     if event.action is :clean(bin, :complete) {
-      first_packs.swap_remove(:bin(bin))
+      first_arrivals.swap_remove(:bin(bin))
     } else if event.action is :receive(delivery, bin, _) {
-      if first_packs.get(:bin(bin)) is some(pack) { keep_earliest(edit causes, delivery, pack) }
+      if first_arrivals.get(:bin(bin)) is some(arrival) {
+        keep_earliest(edit causes, delivery, arrival)
+      }
     } else if event.action.transfer() is some(transfer) {
       onward = if transfer.target == :lot(lot) {
         position
       } else {
-        first_packs.get(transfer.target)
+        first_arrivals.get(transfer.target)
       }
 
-      if onward is some(pack) { keep_earliest(edit first_packs, transfer.source, pack) }
+      if onward is some(arrival) { keep_earliest(edit first_arrivals, transfer.source, arrival) }
     }
   }
 

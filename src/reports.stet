@@ -9,7 +9,7 @@ import ./events { Event, Place }
 import ./journal { Journal }
 import ./origins
 import ./syntax
-import ./terms { destroyed_kg, is_packed, is_sent, out_kg, packed_kg, reworked_kg, stock_kg }
+import ./terms { destroyed_kg, counts_as_packed, is_sent, out_kg, packed_kg, reworked_kg, stock_kg }
 import ./tracing
 import ./weights { Total, Weights, max_lot_kg }
 import ./wording {
@@ -298,8 +298,8 @@ fn affected_rows(events: [Event], deliveries: [Str]) -> (List<Row>, List<Row>) {
   claim lists(result.1, bin => first_cause_line(events, deliveries, :bin(bin)))
 
   // So each lot has weights, and looking them up is safe.
-  claim every (lot, _) in result.0 { is_packed(events, lot) } by {
-    tracing.affected_lot_is_packed(events, deliveries, lot, events.size)
+  claim every (lot, _) in result.0 { counts_as_packed(events, lot) } by {
+    tracing.affected_lot_counts_as_packed(events, deliveries, lot, events.size)
   }
 
   var lots = List<Row>(), bins = List<Row>()

@@ -64,7 +64,7 @@ pub spec fn is_chain(events: [Event], delivery: Str, chain: [Int]) -> Bool {
 pub spec fn is_chain_to_lot(events: [Event], delivery: Str, chain: [Int], lot: Str) -> Bool {
   is_chain(events, delivery, chain)
     and events.get(chain[chain.size - 1]) is some(last)
-    and packs(last.action, lot)
+    and counts_as_packing(last.action, lot)
 }
 
 // A chain whose wheat is still in the place just before the event at `end`.
@@ -125,7 +125,7 @@ pub spec fn chain_from(events: [Event], delivery: Str, position: Int) -> [Int] {
 }
 
 // R13: a relabel counts as packing its TO.
-pub spec fn packs(action: Action, lot: Str) -> Bool {
+pub spec fn counts_as_packing(action: Action, lot: Str) -> Bool {
   action is :pack(_, packed, _) | :relabel(_, packed, _) and packed == lot
 }
 
@@ -224,8 +224,8 @@ pub spec fn takes_stock(action: Action) -> (Str, Int)? {
   }
 }
 
-pub spec fn is_packed(events: [Event], lot: Str) -> Bool {
-  events.any(event => packs(event.action, lot))
+pub spec fn counts_as_packed(events: [Event], lot: Str) -> Bool {
+  events.any(event => counts_as_packing(event.action, lot))
 }
 
 pub spec fn is_declared(events: [Event], bin: Str) -> Bool {

@@ -6,7 +6,8 @@ part tracing_proof
 import ./events { Action, Event, Place }
 import ./terms {
   Chain, cause_before, chain_from, cleans_out, first_cause_before, is_chain, is_chain_to_lot,
-  is_packed, puts_into, reaches, receives, receives_any, source_cause_at, stays_in, takes_from,
+  counts_as_packed, puts_into, reaches, receives, receives_any, source_cause_at, stays_in,
+  takes_from,
 }
 
 // The bins and lots that some deliveries affect. Each has its earliest cause (R7), as a position
@@ -31,9 +32,11 @@ pub fn step(edit affected: Affected, deliveries: Set<Str>, action: Action, posit
 
   claim every name: Str {
     lot = Place.lot(name)
-    is_packed = action is :pack(bin, packed, _) and packed == name and before.has(:bin(bin))
-    is_relabelled = action is :relabel(from, to, _) and to == name and before.has(:lot(from))
-    affected.has(lot) == (before.has(lot) or is_packed or is_relabelled)
+    is_reached_by_pack =
+      action is :pack(bin, packed, _) and packed == name and before.has(:bin(bin))
+    is_reached_by_relabel =
+      action is :relabel(from, to, _) and to == name and before.has(:lot(from))
+    affected.has(lot) == (before.has(lot) or is_reached_by_pack or is_reached_by_relabel)
   }
 
   // R7: this event is the cause of what it newly affects, and a repeat changes no cause.

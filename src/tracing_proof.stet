@@ -164,14 +164,14 @@ pub proof fn lot_has_first_cause_if_chained(events: [Event], deliveries: [Str], 
 }
 
 // Only a pack or a relabel can affect a lot, so each lot in a recall has weights to report.
-pub proof fn affected_lot_is_packed(events: [Event], deliveries: [Str], lot: Str, end: Int) {
+pub proof fn affected_lot_counts_as_packed(events: [Event], deliveries: [Str], lot: Str, end: Int) {
   decreases end
   claim if first_cause_before(events, deliveries, :lot(lot), end) is not none {
-    is_packed(events, lot)
+    counts_as_packed(events, lot)
   }
 
   if 0 < end <= events.size {
     first_cause_steps(events, deliveries, :lot(lot), end - 1)
-    affected_lot_is_packed(events, deliveries, lot, end - 1)
+    affected_lot_counts_as_packed(events, deliveries, lot, end - 1)
   }
 }

@@ -1,7 +1,7 @@
 // R10's checks that depend on earlier lines, for claims to use. It calls nothing of the program's.
 import ./events { Action, Event }
 import ./grammar { fields_of, is_skipped, precedes, says, syntax_word, time_field }
-import ./terms { customer_out_kg, is_declared, is_packed, is_sent, stock_kg, takes_stock }
+import ./terms { customer_out_kg, is_declared, counts_as_packed, is_sent, stock_kg, takes_stock }
 
 spec fn uses_undeclared_bin(earlier: [Event], action: Action) -> Bool {
   match action {
@@ -25,12 +25,12 @@ pub spec fn conflict_word(earlier: [Event], text: [u8], action: Action) -> Str? 
   if uses_undeclared_bin(earlier, action) { return "no-bin" }
 
   if takes_stock(action) is some((lot, kg)) {
-    if not is_packed(earlier, lot) { return "no-lot" }
+    if not counts_as_packed(earlier, lot) { return "no-lot" }
     if kg > stock_kg(earlier, lot) { return "too-much" }
   }
 
   if action is :take_back(customer, lot, kg) {
-    if not is_packed(earlier, lot) { return "no-lot" }
+    if not counts_as_packed(earlier, lot) { return "no-lot" }
     if not is_sent(earlier, lot, customer) { return "not-sent" }
     if kg > customer_out_kg(earlier, lot, customer) { return "too-much" }
   }

@@ -35,6 +35,7 @@ pub fn Weights.stock(self) -> Total {
   @left() - @destroyed - @out
 }
 
+// Flour that's relabelled to this lot counts as packed too (R8).
 pub fn Weights.pack(edit self, kg: Int) {
   require kg > 0
   proved require @packed + kg < 1 << 127
@@ -54,8 +55,9 @@ pub fn Weights.add(edit self, other: Weights) {
   @out += other.out
 }
 
-// Returns whether the rework is allowed. These claims are P3.
-pub fn Weights.rework(edit self, kg: Int) -> Bool {
+// Flour that's reworked, or relabelled from this lot, counts in `reworked` (R8). Returns whether
+// that much may be taken. These claims are P3.
+pub fn Weights.rework_or_relabel(edit self, kg: Int) -> Bool {
   require kg > 0
   claim never panics
   claim result == (kg <= (old self).stock())
@@ -101,14 +103,15 @@ pub fn Weights.destroy(edit self, kg: Int) -> Bool {
   true
 }
 
-test "all that is left may be reworked, and no more" {
+test "all of the stock may be reworked, and no more" {
   var lot = Weights()
   lot.pack(500)
-  expect not lot.rework(501) and lot.left() == 500
-  expect lot.rework(200) and lot.rework(300) and lot.left() == 0
-  expect not lot.rework(1)
+  expect not lot.rework_or_relabel(501) and lot.left() == 500
+  expect lot.rework_or_relabel(200) and lot.rework_or_relabel(300) and lot.left() == 0
+  expect not lot.rework_or_relabel(1)
   lot.pack(1)
-  expect lot.rework(1) and lot == Weights { packed: 501, reworked: 501, destroyed: 0, out: 0 }
+  expect lot.rework_or_relabel(1)
+    and lot == Weights { packed: 501, reworked: 501, destroyed: 0, out: 0 }
 }
 
 test "destroyed flour leaves the stock, but still counts as left" {
@@ -116,7 +119,7 @@ test "destroyed flour leaves the stock, but still counts as left" {
   lot.pack(500)
   expect not lot.destroy(501) and lot.destroy(200)
   expect lot.stock() == 300 and lot.left() == 500
-  expect not lot.rework(301) and lot.rework(100)
+  expect not lot.rework_or_relabel(301) and lot.rework_or_relabel(100)
   expect not lot.destroy(201) and lot.destroy(200) and lot.stock() == 0
 }
 
@@ -126,7 +129,7 @@ test "dispatched flour leaves the stock until it's returned" {
   expect not lot.dispatch(501) and lot.dispatch(500)
   expect lot.stock() == 0 and lot.left() == 500
   lot.take_back(200)
-  expect lot.out == 300 and not lot.rework(201) and lot.rework(200)
+  expect lot.out == 300 and not lot.rework_or_relabel(201) and lot.rework_or_relabel(200)
 }
 
 test "totals stay exact past 64 bits" {

@@ -7,7 +7,7 @@ import ./grammar { fields_of, time_field }
 import ./reports { Query }
 import ./terms {
   cause_before, chain_from, customer_out_kg, destroyed_kg, dispatched_kg, first_cause_before,
-  first_dispatch, is_packed, is_received, is_sent, last_dispatch, left_kg, out_kg, packed_kg,
+  first_dispatch, counts_as_packed, is_received, is_sent, last_dispatch, left_kg, out_kg, packed_kg,
   returned_kg, reworked_kg, stock_kg,
 }
 
@@ -227,7 +227,7 @@ pub spec fn unknown_word(events: [Event], query: Query) -> Str? {
   match query {
     :forward(delivery) | :why(delivery, _) if not is_received(events, delivery) => "no-delivery"
     :recall(deliveries) if deliveries.any(name => not is_received(events, name)) => "no-delivery"
-    :back(lot) | :why(_, lot) if not is_packed(events, lot) => "no-lot"
+    :back(lot) | :why(_, lot) if not counts_as_packed(events, lot) => "no-lot"
     else => none
   }
 }
