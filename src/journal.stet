@@ -1,23 +1,26 @@
 // Reads a whole journal, and makes the checks of R10 that depend on earlier lines.
 part journal_proof
 
-import ./events { Action, Event }
+import ./events { Action, Event, Kg }
 import ./grammar { are_events_of, is_as_written, lines_of, time_field }
-import ./shipments { Shipment, is_shipment_of }
+import ./shipments { Shipment, is_shipment_of, is_step }
 import ./syntax { Entry }
-import ./weights { Weights }
+import ./weights { Weights, max_lot_kg }
 import ./terms {
   customer_out_kg, destroyed_kg, is_declared, is_in_line_order, counts_as_packed, is_received,
   out_change, out_kg, packed_kg, reworked_kg, stock_kg, takes_stock,
 }
 import ./validity { conflict_word, is_bad_line }
 
+pub type Lots = Map<Str, Weights>
+pub type Shipments = Map<Str, Map<Str, Shipment>>  // By lot, and then by customer.
+
 // A journal in which every line is good. Only `parse` makes one.
 pub type Journal {
   pub readonly events: List<Event> = [],
   pub readonly deliveries: Set<Str> = Set(),
-  pub readonly lots: Map<Str, Weights> = Map(),
-  pub readonly shipments: Map<Str, Map<Str, Shipment>> = Map(),  // By lot, and then by customer.
+  pub readonly lots: Lots = Map(),
+  pub readonly shipments: Shipments = Map(),
   bins: Set<Str> = Set(),
   latest_time: Moment? = none,
 }
@@ -133,81 +136,106 @@ fn Journal.add(edit self, line: Int, text: [u8], entry: Entry) {
     @events == old @events + [Event { line, text, action: entry.action }]
   }
 
-  prove if @events.last() is some(previous) and @latest_time is some(latest) {
-    (entry.time < latest) == grammar.precedes(time_field(text), time_field(previous.text))
-  } by {
-    syntax.instants_keep_order(time_field(text), time_field(@events[@events.size - 1].text))
-  }
+  proof state_decides_word(self, text, entry)
+  proof every_action_has_room(self, entry.action)
 
-  if @latest_time is some(latest) and entry.time < latest { fail Conflict.order }
-
-  match entry.action {
-    :declare(bin) => if not @bins.add(bin) { fail Conflict.bin_exists }
-    :receive(delivery, bin, _) => {
-      @check_declared(bin)
-      @deliveries.add(delivery)
-    }
-    :move(from, to, _) => {
-      if from == to { fail Conflict.same_bin }
-      @check_declared(from)
-      @check_declared(to)
-    }
-    :pack(bin, lot, kg) => {
-      @check_declared(bin)
-      @lots.get_or_insert(lot, Weights()).pack(kg)
-    }
-    :rework(lot, bin, kg) => {
-      @check_declared(bin)
-      edit lot_weights = @lots.get(lot) else fail Conflict.no_lot
-      if not lot_weights.rework_or_relabel(kg) { fail Conflict.too_much }
-    }
-    :clean(bin, _) => @check_declared(bin)
-    :dispatch(lot, customer, kg) => {
-      edit lot_weights = @lots.get(lot) else fail Conflict.no_lot
-      if not lot_weights.dispatch(kg) { fail Conflict.too_much }
-      position = @events.size
-      edit customers = @shipments.get_or_insert(lot, Map())
-      customers.get_or_insert(customer, Shipment(position)).dispatch(kg, position)
-    }
-    :take_back(customer, lot, kg) => {
-      edit lot_weights = @lots.get(lot) else fail Conflict.no_lot
-      edit customers = @shipments.get(lot) else fail Conflict.not_sent
-      edit shipment = customers.get(customer) else fail Conflict.not_sent
-      if not shipment.take_back(kg) { fail Conflict.too_much }
-      proof no_out_exceeds_lot(@events, lot, customer)
-      lot_weights.take_back(kg)
-    }
-    :destroy(lot, kg) => {
-      edit lot_weights = @lots.get(lot) else fail Conflict.no_lot
-      if not lot_weights.destroy(kg) { fail Conflict.too_much }
-    }
-    :relabel(from, to, kg) => {
-      if from == to { fail Conflict.same_lot }
-
-      // R8: the weight counts as reworked in one lot, and as packed in the other.
-      edit from_weights = @lots.get(from) else fail Conflict.no_lot
-      if not from_weights.rework_or_relabel(kg) { fail Conflict.too_much }
-      @lots.get_or_insert(to, Weights()).pack(kg)
-    }
-  }
-
-  prove every lot: Str {
-    (@lots.get(lot)?.out else 0) == out_kg(@events, lot) + out_change(entry.action, lot)
-  }
+  // Each of these may fail, and they're in R10's order.
+  check_order(@latest_time, entry.time)
+  update_names(edit @bins, edit @deliveries, entry.action)
+  update_lots(edit @lots, edit @shipments, entry.action, @events.size)
 
   event = Event { line, text, action: entry.action }
-  prove every lot: Str, customer: Str {
-    is_shipment_of(@shipments.get(lot)?.get(customer), @events + [event], lot, customer)
-  } by {
-    spec before = (old @shipments).get(lot)?.get(customer)
-    spec after = @shipments.get(lot)?.get(customer)
-    shipments.step_keeps_up(before, after, @events, event, lot, customer)
-  }
-
+  proof lots_keep_up(old self, @lots, event)
+  proof shipments_keep_up(old self, @shipments, event)
   @latest_time = entry.time
   @events.push(event)
 }
 
-fn Journal.check_declared(self, bin: Str) {
-  if not @bins.has(bin) { fail Conflict.no_bin }
+fn check_order(latest_time: Moment?, time: Moment) {
+  if latest_time is some(latest) and time < latest { fail Conflict.order }
+}
+
+// Checks the action's names against each other and against the declared bins, and adds any new bin
+// or delivery.
+fn update_names(edit bins: Set<Str>, edit deliveries: Set<Str>, action: Action) {
+  from action
+
+  spec word = names_word(old bins, action)
+  claim fails == (word is not none)
+  claim if fails Conflict(conflict) { word == conflict.word }
+
+  match action {
+    :declare(bin) => if not bins.add(bin) { fail Conflict.bin_exists }
+    :receive(delivery, bin, _) => {
+      check_declared(bins, bin)
+      deliveries.add(delivery)
+    }
+    :move(from, to, _) => {
+      if from == to { fail Conflict.same_bin }
+      check_declared(bins, from)
+      check_declared(bins, to)
+    }
+    :relabel(from, to, _) => if from == to { fail Conflict.same_lot }
+    :pack(bin, _, _) | :rework(_, bin, _) | :clean(bin, _) => check_declared(bins, bin)
+    :dispatch(_, _, _) | :take_back(_, _, _) | :destroy(_, _) => {}
+  }
+}
+
+fn check_declared(bins: Set<Str>, bin: Str) {
+  if not bins.has(bin) { fail Conflict.no_bin }
+}
+
+// Moves the action's weight as R8 says. `position` is the one that its event will have.
+// It's inline because a call for each event adds about 2% to the work of checking a journal.
+inline fn update_lots(edit lots: Lots, edit sent: Shipments, action: Action, position: Size) {
+  from action
+  proved require has_room(lots, sent, action)
+
+  spec word = lots_word(old lots, old sent, action)
+  claim fails == (word is not none)
+  claim if fails Conflict(conflict) { word == conflict.word }
+  claim if succeeds { is_lots_step(old lots, lots, action) }
+  claim if succeeds { is_shipments_step(old sent, sent, action, position) }
+
+  match action {
+    :pack(_, lot, kg) => lots.get_or_insert(lot, Weights()).pack(kg)
+    :rework(lot, _, kg) => check_limit(packed_lot(edit lots, lot).rework_or_relabel(kg))
+    :destroy(lot, kg) => check_limit(packed_lot(edit lots, lot).destroy(kg))
+    :relabel(from, to, kg) => {
+      check_limit(packed_lot(edit lots, from).rework_or_relabel(kg))
+      lots.get_or_insert(to, Weights()).pack(kg)
+    }
+    :dispatch(lot, customer, kg) => {
+      check_limit(packed_lot(edit lots, lot).dispatch(kg))
+      record_dispatch(edit sent, lot, customer, kg, position)
+    }
+    :take_back(customer, lot, kg) => {
+      edit lot_weights = packed_lot(edit lots, lot)
+      record_return(edit sent, lot, customer, kg)
+      lot_weights.take_back(kg)
+    }
+    :declare(_) | :receive(_, _, _) | :move(_, _, _) | :clean(_, _) => {}
+  }
+}
+
+fn packed_lot(lots: Lots, lot: Str) -> edit Weights fails Conflict {
+  lots.get(lot) else fail Conflict.no_lot
+}
+
+fn check_limit(is_allowed: Bool) {
+  if not is_allowed { fail Conflict.too_much }
+}
+
+fn record_dispatch(edit sent: Shipments, lot: Str, customer: Str, kg: Kg, position: Size) {
+  from lot, customer
+  proved require (sent.get(lot)?.get(customer)?.dispatched else 0) <= max_lot_kg
+
+  edit customers = sent.get_or_insert(lot, Map())
+  customers.get_or_insert(customer, Shipment(position)).dispatch(kg, position)
+}
+
+fn record_return(edit sent: Shipments, lot: Str, customer: Str, kg: Kg) {
+  edit customers = sent.get(lot) else fail Conflict.not_sent
+  edit shipment = customers.get(customer) else fail Conflict.not_sent
+  check_limit(shipment.take_back(kg))
 }
