@@ -20,7 +20,7 @@ fn listed(report: Str, kind: Str) -> Map<Text, Text> {
   entries
 }
 
-test "every report matches the plain model's" (seed: u32, size: JournalSize) {
+test "forward, back and why match the plain model's" (seed: u32, size: JournalSize) {
   mill = random_mill(seed, size)
   for lot, _ in mill.packed { expect ask(mill.lines, :back(lot)) == mill.back(lot) }
   for delivery in mill.received {
@@ -129,7 +129,7 @@ test "P5: deleting a clean never shrinks a recall" (seed: u32, size: JournalSize
   }
 }
 
-test "R11: the old queries take no notice of a dispatch, a return or a destroy" (
+test "R11: forward, back and why take no notice of a dispatch, a return or a destroy" (
   seed: u32,
   size: JournalSize,
 ) {
