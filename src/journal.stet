@@ -7,7 +7,7 @@ import ./shipments { Shipment, is_shipment_of, is_step }
 import ./syntax { Entry }
 import ./weights { Weights, max_lot_kg }
 import ./terms {
-  customer_out_kg, destroyed_kg, is_declared, is_in_line_order, counts_as_packed, is_received,
+  counts_as_packed, customer_out_kg, destroyed_kg, is_declared, is_in_line_order, is_received,
   out_change, out_kg, packed_kg, reworked_kg, stock_kg, takes_stock,
 }
 import ./validity { conflict_word, is_bad_line }

@@ -8,8 +8,8 @@ import ./terms {
 }
 import ./tracing
 import ./wording {
-  bin_lines, cause_line, first_cause_line, is_forward_report, lists, lists_customers,
-  forward_lot_lines, names_of, out_with, forward_total_line,
+  bin_lines, cause_line, first_cause_line, forward_lot_lines, forward_total_line, is_forward_report,
+  lists, lists_customers, names_of, out_with,
 }
 
 // If any chain of events links a lot to the delivery, forward's text has a line for that lot.

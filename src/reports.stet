@@ -9,15 +9,15 @@ import ./events { Event, Place }
 import ./journal { Journal }
 import ./origins
 import ./syntax
-import ./terms { destroyed_kg, counts_as_packed, is_sent, out_kg, packed_kg, reworked_kg, stock_kg }
+import ./terms { counts_as_packed, destroyed_kg, is_sent, out_kg, packed_kg, reworked_kg, stock_kg }
 import ./tracing
 import ./weights { Total, Weights, max_lot_kg }
 import ./wording {
-  bin_lines, cause_line, why_chain_lines, recall_customer_lines, back_delivery_lines,
-  first_cause_line, is_ascending, is_back_report, is_forward_report, is_recall_report, is_report,
-  left_in, lists, lists_once, forward_lot_lines, recall_delivery_lines, names_of, out_with,
-  recall_total_line, recall_lot_lines, recall_sent_line, recall_sent_lines, sent_lots, unknown_word,
-  recall_weight_fields, why_report,
+  back_delivery_lines, bin_lines, cause_line, first_cause_line, forward_lot_lines, is_ascending,
+  is_back_report, is_forward_report, is_recall_report, is_report, left_in, lists, lists_once,
+  names_of, out_with, recall_customer_lines, recall_delivery_lines, recall_lot_lines,
+  recall_sent_line, recall_sent_lines, recall_total_line, recall_weight_fields, sent_lots,
+  unknown_word, why_chain_lines, why_report,
 }
 
 pub type Query =

@@ -5,8 +5,8 @@ part tracing_proof
 
 import ./events { Action, Event, Place }
 import ./terms {
-  Chain, cause_before, chain_from, cleans_out, first_cause_before, is_chain, is_chain_to_lot,
-  counts_as_packed, puts_into, reaches, receives, receives_any, source_cause_at, stays_in,
+  Chain, cause_before, chain_from, cleans_out, counts_as_packed, first_cause_before, is_chain,
+  is_chain_to_lot, puts_into, reaches, receives, receives_any, source_cause_at, stays_in,
   takes_from,
 }
 

@@ -1,7 +1,7 @@
 // R10's checks that depend on earlier lines, for claims to use. It calls nothing of the program's.
 import ./events { Action, Event }
 import ./grammar { fields_of, is_skipped, precedes, says, syntax_word, time_field }
-import ./terms { customer_out_kg, is_declared, counts_as_packed, is_sent, stock_kg, takes_stock }
+import ./terms { counts_as_packed, customer_out_kg, is_declared, is_sent, stock_kg, takes_stock }
 
 spec fn uses_undeclared_bin(earlier: [Event], action: Action) -> Bool {
   match action {

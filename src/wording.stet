@@ -6,9 +6,9 @@ import ./events { Event, Place }
 import ./grammar { fields_of, time_field }
 import ./reports { Query }
 import ./terms {
-  cause_before, chain_from, customer_out_kg, destroyed_kg, dispatched_kg, first_cause_before,
-  first_dispatch, counts_as_packed, is_received, is_sent, last_dispatch, left_kg, out_kg, packed_kg,
-  returned_kg, reworked_kg, stock_kg,
+  cause_before, chain_from, counts_as_packed, customer_out_kg, destroyed_kg, dispatched_kg,
+  first_cause_before, first_dispatch, is_received, is_sent, last_dispatch, left_kg, out_kg,
+  packed_kg, returned_kg, reworked_kg, stock_kg,
 }
 
 // R7: the place's cause line at the journal's end, or none if the delivery doesn't affect it.
